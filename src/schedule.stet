@@ -1,0 +1,48 @@
+// The dated rules on one subject, of which at most one is in force for any month and age.
+
+import ./calendar { Month }
+
+// A rule with no upper age has this one, which nobody can pass within the calendar.
+pub const oldest = 10_000
+
+pub type Age = Int where 0 <= it <= oldest
+
+// The months and ages that a rule is for. Both ends of each are included.
+pub data Scope { first: Month, last: Month, min_age: Age, max_age: Age }
+  where first <= last and min_age <= max_age
+
+pub fn Scope.covers(self, month: Int, age: Int) -> Bool {
+  @first <= month <= @last and @min_age <= age <= @max_age
+}
+
+fn Scope.overlaps(self, other: Scope) -> Bool {
+  max(@first, other.first) <= min(@last, other.last)
+    and max(@min_age, other.min_age) <= min(@max_age, other.max_age)
+}
+
+pub data Rule<T> { scope: Scope, value: T }
+
+pub type Schedule<T> { pub readonly rules: List<Rule<T>> = [] }
+  claim every i in 0..@rules.size {
+    every j in 0..i { not @rules[i].scope.overlaps(@rules[j].scope) }
+  }
+
+// Returns false, and adds nothing, if some month and age would then have two rules.
+pub fn Schedule.add(edit self, scope: Scope, take value: T) -> Bool {
+  if @rules.any(rule => scope.overlaps(rule.scope)) { return false }
+
+  @rules.push(Rule { scope, value })
+  true
+}
+
+pub fn Schedule.in_force<T: Copy + Equal>(self, month: Int, age: Int) -> T? {
+  claim every rule in @rules {
+    if rule.scope.covers(month, age) { result == rule.value }
+  }
+
+  claim if result is not none {
+    any rule in @rules { rule.scope.covers(month, age) }
+  }
+
+  (try @rules.first_where(rule => rule.scope.covers(month, age))).value
+}
