@@ -22,10 +22,12 @@ fn Scope.overlaps(self, other: Scope) -> Bool {
 
 pub data Rule<T> { scope: Scope, value: T }
 
-pub type Schedule<T> { pub readonly rules: List<Rule<T>> = [] }
+pub type Schedule<T> { pub readonly rules: List<Rule<T>> }
   claim every i in 0..@rules.size {
     every j in 0..i { not @rules[i].scope.overlaps(@rules[j].scope) }
   }
+
+pub fn empty<T>() -> Schedule<T> { Schedule { rules: [] } }
 
 // Returns false, and adds nothing, if some month and age would then have two rules.
 pub fn Schedule.add(edit self, scope: Scope, take value: T) -> Bool {

@@ -1,7 +1,7 @@
 const early = Scope { first: 10, last: 19, min_age: 20, max_age: 59 }
 
 test "a rule is in force from its first month and age to its last" {
-  var schedule = Schedule<Int> {}
+  var schedule = empty<Int>()
   expect schedule.add(early, 1)
   expect schedule.add(Scope { ..early, first: 20, last: 29 }, 2)
   expect schedule.add(Scope { ..early, min_age: 60, max_age: 64 }, 3)
@@ -17,7 +17,7 @@ test "a rule is in force from its first month and age to its last" {
 test "a rule is refused just when it shares a month and an age with another" {
   first = each(9, 10, 19, 20)
   min_age = each(19, 20, 59, 60)
-  var schedule = Schedule<Int> {}
+  var schedule = empty<Int>()
   expect schedule.add(early, 1)
 
   is_shared = first is 10 | 19 and min_age is 20 | 59

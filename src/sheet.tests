@@ -1,3 +1,5 @@
+import ./helpers
+
 fn spans(text: Str) -> List<(Month, Month)> {
   var found = List<(Month, Month)>()
   each_row(text, ["from", "to"], row => found.push(row.first_and_last()))
@@ -5,9 +7,7 @@ fn spans(text: Str) -> List<(Month, Month)> {
 }
 
 fn problems(text: Str) -> List<Text> {
-  _ = spans(text) catch refused {
-    return refused.problems.map(problem => "{problem.line}: {problem.message}")
-  }
+  _ = spans(text) catch refused { return helpers.problem_lines(refused) }
 
   []
 }

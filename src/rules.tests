@@ -1,0 +1,56 @@
+import ./helpers { example_rules, month, rules_header }
+
+fn problems(rows: Str) -> List<Text> {
+  _ = parse(rules_header + rows) catch refused { return helpers.problem_lines(refused) }
+  []
+}
+
+test "each rule of the example table holds for its own months and ages" {
+  rules = parse(example_rules)
+  expect rules.required_months.in_force(month("2017-07"), 65) == 300
+  expect rules.required_months.in_force(month("2017-08"), 90) == 120
+  expect rules.contributions.in_force(month("2020-01"), 59) == :compulsory(25)
+  expect rules.contributions.in_force(month("2020-01"), 60) == :voluntary
+  expect rules.contributions.in_force(month("2020-01"), 70) is none
+
+  exemption = rules.kinds.get("full_exemption") else panic("the table has it")
+  expect exemption.credits.in_force(month("2009-03"), 30)?.share == credit.whole / 3
+  expect exemption.credits.in_force(month("2009-04"), 30)?.share == credit.whole / 2
+}
+
+test "a month can count toward eligibility, the amount, both or neither" {
+  (cells, earned) = each(
+    ("both,1", Credit { is_qualifying: true, share: credit.whole }),
+    ("eligibility,", Credit { is_qualifying: true }),
+    ("amount,1/4", Credit { share: credit.whole / 4 }),
+    ("neither,", Credit {}),
+  )
+  rules = parse("{rules_header}免除,2000-01,,,,{cells},")
+  expect rules.kinds.get("免除")?.credits.in_force(month("2000-01"), 0) == earned
+}
+
+test "two rules for one month and age are refused" {
+  expect problems("job,2000-01,2009-04,,,both,1,\njob,2009-04,,,,neither,,")
+    == ["3: this job rule overlaps an earlier rule, in both months and ages"]
+  expect problems("compulsory,2000-01,,20,60,,,25\nvoluntary,2000-01,,60,64,,,")
+    == ["3: this voluntary rule overlaps an earlier rule, in both months and ages"]
+  expect problems("required,2017-08,,65,,,,120\nrequired,1961-04,,65,,,,300")
+    == ["3: this required rule overlaps an earlier rule, in both months and ages"]
+}
+
+table Bad      | row: Str                         | message: Str {
+  no_name      | ",2000-01,,,,both,1,"            | "rule is empty"
+  ages         | "job,2000-01,,60,20,both,1,"     | "max_age is below min_age"
+  negative_age | "job,2000-01,,-1,,both,1,"       | `min_age must be a number from 0 to 10000, not "-1"`
+  misspelled   | "compulsary,2000-01,,20,59,,,25" | `counts_toward must be both, eligibility, amount or neither, not ""`
+  large_share  | "job,2000-01,,,,both,4/3,"       | `share must be 1, or a fraction of 1 whose denominator is at most 16, not "4/3"`
+  stray_share  | "job,2000-01,,,,eligibility,1,"  | `share must be empty in this rule, not "1"`
+  stray_months | "voluntary,2000-01,,60,64,,,25"  | `months must be empty in this rule, not "25"`
+  no_months    | "required,2000-01,,,,,,"         | `months must be a number from 0 to 119999, not ""`
+  endless      | "compulsory,2000-01,,20,,,,25"   | "max_age is empty"
+}
+
+test "a rule that can't be understood in full is refused" {
+  bad = each(Bad.all)
+  expect problems(bad.row) == ["2: {bad.message}"]
+}
