@@ -1,0 +1,55 @@
+// The members, and the periods in their histories.
+
+import time
+import ./calendar { Month }
+import ./rules { Kind, Rules }
+import ./sheet { Mistake, Row }
+
+pub table Status | is_confirmed: Bool {
+  confirmed      | true
+  unverified     | false
+}
+
+// Periods may overlap, and come in any order.
+pub data Period { kind: Frozen<Kind>, first: Month, last: Month, status: Status }
+
+pub fn Period.covers(self, month: Int) -> Bool { @first <= month <= @last }
+
+pub data Member { id: Text, name: Text, born: time.Date, periods: List<Period> = [] }
+
+// Returns the members by id, in the file's order, and with no periods yet.
+pub fn parse_members(text: Str) -> Map<Text, Member> {
+  var members = Map<Text, Member>()
+  sheet.each_row(text, ["member", "name", "born"], row => {
+    id = row.filled("member")
+    if members.has(id) { fail Mistake { message: "member \"{id}\" is listed twice" } }
+
+    born =
+      time.Date.parse(row.cell("born")) else fail row.expected("born", "a date such as 1970-04-02")
+    members[id] = Member { id, name: row.cell("name"), born }
+  })
+
+  members
+}
+
+pub fn add_periods(edit members: Map<Text, Member>, text: Str, office_rules: Rules) {
+  sheet.each_row(text, ["member", "kind", "from", "to", "status"], row => {
+    edit member =
+      members.get(row.cell("member")) else fail row.expected("member", "in the list of members")
+    period = read_period(row, office_rules)
+    if period.first < calendar.month_of(member.born) {
+      fail Mistake { message: "the period begins before the member was born" }
+    }
+
+    member.periods.push(period)
+  })
+}
+
+fn read_period(row: Row, office_rules: Rules) -> Period {
+  kind = office_rules.kinds.get(row.cell("kind"))
+    else fail row.expected("kind", "a kind of period in the rule table")
+  (first, last) = row.first_and_last()
+  status =
+    Status.from_name(row.cell("status")) else fail row.expected("status", "confirmed or unverified")
+  Period { kind, first, last, status }
+}
