@@ -1,5 +1,7 @@
 import time
 import ./calendar { Month }
+import ./records { Member }
+import ./rules
 import ./sheet
 
 pub fn month(text: Str) -> Month {
@@ -15,4 +17,16 @@ pub const rules_header = "rule,from,to,min_age,max_age,counts_toward,share,month
 
 pub fn problem_lines(refused: sheet.Refused) -> List<Text> {
   refused.problems.map(problem => "{problem.line}: {problem.message}")
+}
+
+// Each period is `kind,from,to,status`, with a kind from the example table.
+pub fn member_with(born: Str, periods: [Str], id: Str = "1") -> Member {
+  var members = records.parse_members("member,name,born\n{id},Ann,{born}")
+  rows = periods.map(period => "{id},{period}\n").join("")
+  records.add_periods(
+    edit members,
+    "member,kind,from,to,status\n{rows}",
+    rules.parse(example_rules),
+  )
+  members.get(id) else panic("the member was just read")
 }

@@ -1,0 +1,148 @@
+// Classifies one month of one member's history.
+
+import ./calendar { Month }
+import ./credit { Credit }
+import ./records { Member, Period }
+import ./rules { Contribution, Rules }
+
+// Whether paying could still make the month count toward eligibility. A deadline is a month, and
+// lasts until the end of it.
+pub type Payment =
+  | not_due
+  | repairable(deadline: Int)
+  | lapsed(deadline: Int)
+  | compulsory_ahead
+  | voluntary_ahead
+
+// What a month's records earn. `lacks_rule` says that the table has no rule for one of them.
+pub data Earned {
+  confirmed: Credit = Credit {},
+  if_verified: Credit = Credit {},
+  lacks_rule: Bool = false,
+}
+
+pub data Verdict { earned: Earned, payment: Payment }
+
+// `now` is the month of the report. It isn't over, so like the months after it, it earns nothing
+// yet.
+pub fn judge(member: Member, month: Month, now: Month, office_rules: Rules) -> Verdict {
+  spec age_then = calendar.age_in(month, calendar.age_start(member.born))
+  spec rule_then = office_rules.contributions.in_force(month, age_then)
+  spec is_gap = month < now and not result.earned.confirmed.is_qualifying
+
+  claim if month < now {
+    is_best(result.earned.confirmed, member.periods, month, age_then, true)
+      and is_best(result.earned.if_verified, member.periods, month, age_then, false)
+  } else {
+    result.earned == Earned {}
+  }
+
+  // A gap is repairable just while the window of its own month's rule is open.
+  claim if result.payment is :repairable(deadline) { is_gap and deadline >= now }
+  claim if rule_then is some(:compulsory(window)) and is_gap and month + window >= now {
+    result.payment is :repairable(deadline) and deadline == month + window
+  } else {
+    result.payment is not :repairable(_)
+  }
+
+  // No month is both earned and still to be paid for.
+  claim if result.earned.confirmed.is_qualifying { result.payment is :not_due }
+
+  age = calendar.age_in(month, calendar.age_start(member.born))
+  earned = if month < now { earned_in(member.periods, month, age) } else { Earned {} }
+  contribution = office_rules.contributions.in_force(month, age)
+
+  // Only a confirmed record closes a gap, or its deadline could pass while a record is being
+  // checked.
+  payment: Payment = if earned.confirmed.is_qualifying {
+    :not_due
+  } else {
+    payment_for(contribution, month, now)
+  }
+
+  Verdict { earned, payment }
+}
+
+fn earned_in(periods: [Period], month: Month, age: Int) -> Earned {
+  claim is_best(result.confirmed, periods, month, age, true)
+  claim is_best(result.if_verified, periods, month, age, false)
+
+  var earned = Earned {}
+  for at, period in periods {
+    invariant is_best(earned.confirmed, periods[..at], month, age, true)
+    invariant is_best(earned.if_verified, periods[..at], month, age, false)
+
+    if not period.covers(month) { continue }
+
+    if period.kind.credits.in_force(month, age) is some(given) {
+      earned.if_verified = earned.if_verified.best(given)
+      if period.status.is_confirmed { earned.confirmed = earned.confirmed.best(given) }
+    } else {
+      earned.lacks_rule = true
+    }
+  }
+
+  earned
+}
+
+fn payment_for(contribution: Contribution?, month: Month, now: Month) -> Payment {
+  due = contribution else return :not_due
+  match due {
+    :voluntary => if month >= now { :voluntary_ahead } else { :not_due }
+    :compulsory(back_pay_months) => {
+      deadline = month + back_pay_months
+      if month >= now {
+        :compulsory_ahead
+      } else if deadline >= now {
+        :repairable(deadline)
+      } else {
+        :lapsed(deadline)
+      }
+    }
+  }
+}
+
+// What one period alone would give the month, under its kind's rule for that month and age.
+spec fn given_by(period: Period, month: Int, age: Int, is_confirmed_only: Bool) -> Credit {
+  if month < period.first or month > period.last { return Credit {} }
+  if is_confirmed_only and period.status is :unverified { return Credit {} }
+
+  period.kind.credits.in_force(month, age) else Credit {}
+}
+
+// The month qualifies if any period makes it, and its share is the largest single one, never a sum.
+spec fn is_best(
+  best: Credit,
+  periods: [Period],
+  month: Int,
+  age: Int,
+  is_confirmed_only: Bool,
+) -> Bool {
+  best.is_qualifying == (any period in periods {
+    given_by(period, month, age, is_confirmed_only).is_qualifying
+  })
+    and (every period in periods {
+      given_by(period, month, age, is_confirmed_only).share <= best.share
+    })
+    and (best.share == 0 or any period in periods {
+      given_by(period, month, age, is_confirmed_only).share == best.share
+    })
+}
+
+// Two histories with the same confirmed periods, in any order and however often repeated, give a
+// month the same confirmed credit and the same deadline, whatever unverified periods they have.
+pub proof fn only_confirmed_periods_matter(
+  a: Member,
+  b: Member,
+  month: Month,
+  now: Month,
+  office_rules: Rules,
+) {
+  require a.born == b.born
+  require every period in a.periods { period.status is :unverified or b.periods.has(period) }
+  require every period in b.periods { period.status is :unverified or a.periods.has(period) }
+
+  claim judge(a, month, now, office_rules).earned.confirmed
+    == judge(b, month, now, office_rules).earned.confirmed
+  claim judge(a, month, now, office_rules).payment == judge(b, month, now, office_rules).payment
+}
