@@ -1,6 +1,6 @@
 // The dated rules on one subject, of which at most one is in force for any month and age.
 
-import ./calendar { Month }
+import ./calendar { AgeStart, Month }
 
 // A rule with no upper age has this one, which nobody can pass within the calendar.
 pub const oldest = 10_000
@@ -13,6 +13,16 @@ pub data Scope { first: Month, last: Month, min_age: Age, max_age: Age }
 
 pub fn Scope.covers(self, month: Int, age: Int) -> Bool {
   @first <= month <= @last and @min_age <= age <= @max_age
+}
+
+// Returns the first and last month in which the scope covers one member. If it never does, the
+// first is after the last.
+pub fn Scope.months_for(self, start: AgeStart) -> (Int, Int) {
+  claim every month: Month {
+    @covers(month, calendar.age_in(month, start)) == (result.0 <= month <= result.1)
+  }
+
+  (max(@first, start + @min_age * 12), min(@last, start + @max_age * 12 + 11))
 }
 
 fn Scope.overlaps(self, other: Scope) -> Bool {

@@ -1,0 +1,92 @@
+// Lays the results out as rows of cells, for a terminal or a spreadsheet.
+
+import unicode
+import ./calendar
+import ./credit { Credit }
+import ./history { History }
+import ./records { Member }
+import ./verdict { Payment, Verdict }
+
+type Column { title: Text, align: unicode.Align }
+
+fn words(title: Str) -> Column { Column { title, align: :left } }
+fn numbers(title: Str) -> Column { Column { title, align: :right } }
+
+pub type Table { columns: List<Column>, rows: List<List<Text>> }
+
+pub fn Table.aligned(self) -> Text {
+  titles: List<List<Text>> = [@columns.map(column => column.title)]
+  unicode.format_table(titles + @rows, @columns.map(column => column.align))
+}
+
+// Neighboring months that would read the same share a row.
+pub fn months(member: Member, life: History) -> Table {
+  var rows = List<List<Text>>(), first: Int = life.first
+  cells_by_month = List.filled_by(
+    life.verdicts.size,
+    at => month_cells(member, life.first + at, life.verdicts[at]),
+  )
+  for run in cells_by_month.chunks_by(cells => cells) {
+    last = first + run.size - 1
+    span: List<Text> = [calendar.month_text(first), calendar.month_text(last), "{run.size}"]
+    rows.push(span + run[0])
+    first = last + 1
+  }
+
+  columns: List<Column> = [
+    words("from"),
+    words("to"),
+    numbers("months"),
+    words("records"),
+    words("counts_toward"),
+    words("share"),
+    words("if_verified"),
+    words("payment"),
+    words("deadline"),
+    words("warning"),
+  ]
+  Table { columns, rows }
+}
+
+fn month_cells(member: Member, month: Int, judged: Verdict) -> List<Text> {
+  var kinds = List<Text>()
+  for period in member.periods {
+    if not period.covers(month) { continue }
+    kinds.push_unique(
+      if period.status.is_confirmed { period.kind.name } else { "{period.kind.name}?" }
+    )
+  }
+
+  confirmed = judged.earned.confirmed
+  hoped = judged.earned.if_verified
+  [
+    kinds.sorted().join(" "),
+    counts_toward(confirmed),
+    share_cell(confirmed),
+    if hoped == confirmed { "" } else { "{counts_toward(hoped)} {share_cell(hoped)}".trim() },
+    payment_name(judged.payment),
+    if judged.payment is :repairable(deadline) { calendar.last_day_text(deadline) } else { "" },
+    if judged.earned.lacks_rule { "no_rule" } else { "" },
+  ]
+}
+
+fn counts_toward(earned: Credit) -> Str {
+  match (earned.is_qualifying, earned.share > 0) {
+    (true, true) => "both"
+    (true, false) => "eligibility"
+    (false, true) => "amount"
+    (false, false) => "neither"
+  }
+}
+
+fn share_cell(earned: Credit) -> Text {
+  if earned.share == 0 { "" } else { credit.share_text(earned.share) }
+}
+
+table payment_name(payment: Payment) -> Str {
+  :not_due          => ""
+  :repairable(_)    => "repairable"
+  :lapsed(_)        => "lapsed"
+  :compulsory_ahead => "compulsory_ahead"
+  :voluntary_ahead  => "voluntary_ahead"
+}
