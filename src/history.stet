@@ -8,16 +8,14 @@ import ./verdict { Verdict }
 // One verdict for each calendar month, from `first` on.
 pub data History { first: Month, verdicts: List<Verdict> }
 
-// It runs from birth to the last month that is over or could be paid for, whichever is later.
 pub fn of(member: Member, now: Month, office_rules: Rules) -> History {
-  claim result.first + result.verdicts.size <= calendar.last_month + 1
+  spec months = span(calendar.age_start(member.born), now, office_rules)
+  claim result.first == months.0 and result.verdicts.size == max(months.1 - months.0, 0)
   claim every at in 0..result.verdicts.size {
     result.verdicts[at] == verdict.judge(member, result.first + at, now, office_rules)
   }
 
-  start = calendar.age_start(member.born)
-  first: Month = max(start, 0)
-  end = max(now, end_of_contributions(start, office_rules))
+  (first, end) = span(calendar.age_start(member.born), now, office_rules)
   var verdicts = List<Verdict>()
   for month in first..end {
     verdicts.push(verdict.judge(member, month, now, office_rules))
@@ -26,12 +24,27 @@ pub fn of(member: Member, now: Month, office_rules: Rules) -> History {
   History { first, verdicts }
 }
 
-// Returns a month from which on the member can't contribute under any rule.
-fn end_of_contributions(start: AgeStart, office_rules: Rules) -> Int {
-  var end = 0
+// Returns the first month of a history, and the one after its last. It runs from birth to the last
+// month that is over or could be paid for, whichever is later.
+fn span(start: AgeStart, now: Month, office_rules: Rules) -> (Month, Int) {
+  claim result.0 == max(start, 0) and now <= result.1 <= calendar.last_month + 1
+  claim every rule in office_rules.contributions.rules { rule.scope.months_for(start).1 < result.1 }
+
+  var end: Int = now
   for rule in office_rules.contributions.rules {
     end = max(end, rule.scope.months_for(start).1 + 1)
   }
 
-  end
+  (max(start, 0), end)
+}
+
+// A month that a history leaves out earns nothing, and can't be paid for.
+pub proof fn no_month_is_missed(member: Member, month: Month, now: Month, office_rules: Rules) {
+  spec life = of(member, now, office_rules)
+  spec judged = verdict.judge(member, month, now, office_rules)
+  claim if month < life.first or month >= life.first + life.verdicts.size {
+    not judged.earned.if_verified.is_qualifying
+      and judged.earned.if_verified.share == 0
+      and judged.payment is :not_due
+  }
 }

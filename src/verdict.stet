@@ -23,6 +23,14 @@ pub data Earned {
 
 pub data Verdict { earned: Earned, payment: Payment }
 
+pub fn Verdict.awaits_verification(self) -> Bool {
+  @earned.if_verified.is_qualifying and not @earned.confirmed.is_qualifying
+}
+
+pub fn Verdict.open_deadline(self) -> Int? {
+  if @payment is :repairable(deadline) { deadline } else { none }
+}
+
 // `now` is the month of the report. It isn't over, so like the months after it, it earns nothing
 // yet.
 pub fn judge(member: Member, month: Month, now: Month, office_rules: Rules) -> Verdict {
@@ -129,6 +137,12 @@ spec fn is_best(
     })
 }
 
+pub spec fn have_same_confirmed(a: Member, b: Member) -> Bool {
+  a.born == b.born
+    and (every period in a.periods { period.status is :unverified or b.periods.has(period) })
+    and (every period in b.periods { period.status is :unverified or a.periods.has(period) })
+}
+
 // Two histories with the same confirmed periods, in any order and however often repeated, give a
 // month the same confirmed credit and the same deadline, whatever unverified periods they have.
 pub proof fn only_confirmed_periods_matter(
@@ -138,9 +152,7 @@ pub proof fn only_confirmed_periods_matter(
   now: Month,
   office_rules: Rules,
 ) {
-  require a.born == b.born
-  require every period in a.periods { period.status is :unverified or b.periods.has(period) }
-  require every period in b.periods { period.status is :unverified or a.periods.has(period) }
+  require have_same_confirmed(a, b)
 
   claim judge(a, month, now, office_rules).earned.confirmed
     == judge(b, month, now, office_rules).earned.confirmed

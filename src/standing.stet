@@ -1,0 +1,186 @@
+// Adds up a member's months, and says whether they can reach a pension.
+
+import ./calendar { Month }
+import ./history
+import ./records { Member }
+import ./rules { MonthCount, Rules }
+import ./verdict { Verdict }
+
+// These count months, apart from the two amounts, which add up shares.
+pub data Totals {
+  confirmed: Int,
+  amount: Int,
+  repairable: Int,
+  lapsed: Int,
+  compulsory_ahead: Int,
+  voluntary_ahead: Int,
+  unverified: Int,         // what verifying every record would add to `confirmed`
+  unverified_amount: Int,  // and to `amount`
+  only_by_verifying: Int,  // the unverified months that aren't counted as repairable too
+  lacking_rule: Int,
+  next_deadline: Int?,
+}
+
+// From best to worst. Each case may need what the ones above it need, too.
+pub table Outlook    | is_contacted: Bool | meaning: Str {
+  qualified          | false              | "has enough confirmed months"
+  on_track           | false              | "will have, by paying the compulsory months ahead"
+  needs_back_payment | true               | "must also pay for gaps"
+  needs_voluntary    | true               | "must also contribute voluntarily"
+  needs_verification | true               | "must also have unverified periods confirmed"
+  out_of_reach       | false              | "falls short even with all of those"
+}
+
+pub data Standing { id: Text, name: Text, required: MonthCount, totals: Totals, outlook: Outlook }
+
+// The table has no `required` rule that will apply to this member.
+pub data NoRequirement { id: Text }
+
+pub fn assess(member: Member, now: Month, office_rules: Rules) -> Standing {
+  spec months = history.of(member, now, office_rules).verdicts
+
+  // Nobody is called qualified on anything but confirmed months, each counted once.
+  claim if succeeds {
+    result.totals.confirmed == months.count(month => month.earned.confirmed.is_qualifying)
+      and (result.outlook is :qualified) == (result.totals.confirmed >= result.required)
+  }
+
+  // Nobody is given up on who has enough different months left, nor promised a month twice.
+  claim if succeeds {
+    (result.outlook is :out_of_reach)
+      == (months.count(month => could_count(month)) < result.required)
+  }
+
+  claim if succeeds and result.totals.next_deadline is some(deadline) { deadline >= now }
+  claim if succeeds {
+    every month in months {
+      if month.payment is :repairable(deadline) {
+        result.totals.next_deadline is some(next) and next <= deadline
+      }
+    }
+  }
+
+  required = required_of(member, now, office_rules) else fail NoRequirement { id: member.id }
+  totals = add_up(history.of(member, now, office_rules).verdicts)
+  Standing {
+    id: member.id,
+    name: member.name,
+    required,
+    totals,
+    outlook: outlook_for(totals, required),
+  }
+}
+
+// The requirement is the one in force when the member can first claim: in the first month from now
+// on that a `required` rule covers them.
+fn required_of(member: Member, now: Month, office_rules: Rules) -> MonthCount? {
+  start = calendar.age_start(member.born)
+  claim_months = office_rules.required_months.rules.filter_map(rule => {
+    (first, last) = rule.scope.months_for(start)
+    if max(first, now) <= last { Month.of(max(first, now)) } else { none }
+  })
+
+  month = try claim_months.min()
+  office_rules.required_months.in_force(month, calendar.age_in(month, start))
+}
+
+fn add_up(months: [Verdict]) -> Totals {
+  claim if months.all(month => is_consistent(month)) {
+    result.within_reach() + result.only_by_verifying == months.count(month => could_count(month))
+  }
+
+  Totals {
+    confirmed: months.count(month => month.earned.confirmed.is_qualifying),
+    amount: months.sum(month => Int(month.earned.confirmed.share)),
+    repairable: months.count(month => month.payment is :repairable(_)),
+    lapsed: months.count(month => month.payment is :lapsed(_)),
+    compulsory_ahead: months.count(month => month.payment is :compulsory_ahead),
+    voluntary_ahead: months.count(month => month.payment is :voluntary_ahead),
+    unverified: months.count(month => month.awaits_verification()),
+    unverified_amount: months.sum(
+      month => Int(month.earned.if_verified.share) - month.earned.confirmed.share
+    ),
+    only_by_verifying: months.count(
+      month => month.awaits_verification() and month.payment is not :repairable(_)
+    ),
+    lacking_rule: months.count(month => month.earned.lacks_rule),
+    next_deadline: months.filter_map(month => month.open_deadline()).min(),
+  }
+}
+
+// The months that the member would have by paying all that can still be paid.
+pub fn Totals.within_reach(self) -> Int {
+  @confirmed + @compulsory_ahead + @repairable + @voluntary_ahead
+}
+
+fn outlook_for(totals: Totals, required: Int) -> Outlook {
+  if totals.confirmed >= required {
+    :qualified
+  } else if totals.confirmed + totals.compulsory_ahead >= required {
+    :on_track
+  } else if totals.confirmed + totals.compulsory_ahead + totals.repairable >= required {
+    :needs_back_payment
+  } else if totals.within_reach() >= required {
+    :needs_voluntary
+  } else if totals.within_reach() + totals.only_by_verifying >= required {
+    :needs_verification
+  } else {
+    :out_of_reach
+  }
+}
+
+// How many of the months within reach the member can miss. If it's negative, they lack that many.
+pub fn Standing.spare(self) -> Int { @totals.within_reach() - @required }
+
+spec fn is_consistent(month: Verdict) -> Bool {
+  if month.earned.confirmed.is_qualifying {
+    month.payment is :not_due
+  } else {
+    not (month.earned.if_verified.is_qualifying
+      and month.payment is :compulsory_ahead | :voluntary_ahead)
+  }
+}
+
+spec fn could_count(month: Verdict) -> Bool {
+  month.earned.confirmed.is_qualifying
+    or month.earned.if_verified.is_qualifying
+    or month.payment is :repairable(_) | :compulsory_ahead | :voluntary_ahead
+}
+
+// No unverified period, repeated period or order of periods changes a confirmed total or a
+// deadline.
+pub proof fn totals_rest_on_confirmed_periods(
+  a: Member,
+  b: Member,
+  now: Month,
+  office_rules: Rules,
+) {
+  require verdict.have_same_confirmed(a, b)
+
+  spec of_a = add_up(history.of(a, now, office_rules).verdicts)
+  spec of_b = add_up(history.of(b, now, office_rules).verdicts)
+  claim of_a.confirmed == of_b.confirmed and of_a.amount == of_b.amount
+  claim of_a.repairable == of_b.repairable and of_a.next_deadline == of_b.next_deadline
+
+  spec life = history.of(a, now, office_rules)
+  prove every at in 0..life.verdicts.size {
+    life.verdicts[at].earned.confirmed
+        == history.of(b, now, office_rules).verdicts[at].earned.confirmed
+      and life.verdicts[at].payment == history.of(b, now, office_rules).verdicts[at].payment
+  } by {
+    verdict.only_confirmed_periods_matter(a, b, life.first + at, now, office_rules)
+  }
+
+  prove life.verdicts.filter_map(month => month.open_deadline())
+      == history.of(b, now, office_rules).verdicts.filter_map(month => month.open_deadline()) by {
+    same_deadlines(life.verdicts, history.of(b, now, office_rules).verdicts)
+  }
+}
+
+proof fn same_deadlines(a: [Verdict], b: [Verdict]) {
+  require a.size == b.size, every at in 0..a.size { a[at].payment == b[at].payment }
+
+  claim a.filter_map(month => month.open_deadline()) == b.filter_map(month => month.open_deadline())
+
+  if a.size > 0 { same_deadlines(a[..a.size - 1], b[..b.size - 1]) }
+}

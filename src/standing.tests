@@ -1,0 +1,70 @@
+import ./credit { whole }
+import ./helpers { example_rules, member_with, month }
+
+fn standing_of(born: Str, periods: [Str], now: Str = "2027-01") -> Standing {
+  assess(member_with(born, periods), month(now), rules.parse(example_rules))
+}
+
+test "each month is added to its total once" {
+  periods: [Str] = [
+    "employment,1989-04,1991-03,confirmed",  // The first 12 months are before the age of 20.
+    "self_paid,1991-01,1991-06,confirmed",
+    "full_exemption,2009-03,2009-04,confirmed",
+    "employment,2009-04,2009-06,unverified",
+    "employment,2024-12,2024-12,unverified",
+    "student_deferral,1995-01,1995-02,confirmed",
+  ]
+  expect standing_of("1970-04-02", periods).totals == Totals {
+    confirmed: 29,
+    amount: whole * 15 + whole / 3 + whole / 2,
+    repairable: 25,
+    lapsed: 441 - 17 - 25,
+    compulsory_ahead: 39,
+    voluntary_ahead: 120,
+    unverified: 3,
+    unverified_amount: whole * 3 + whole / 2,
+    only_by_verifying: 2,
+    lacking_rule: 2,
+    next_deadline: month("2027-01"),
+  }
+}
+
+// This member has 3 compulsory months ahead, 25 gaps to pay for and 120 voluntary months, and an
+// unverified year, half of which is among those gaps.
+table Rung       | required: Int | outlook: Outlook {
+  earned         | 12            | :qualified
+  one_more       | 13            | :on_track
+  all_ahead      | 15            | :on_track
+  one_gap        | 16            | :needs_back_payment
+  all_gaps       | 40            | :needs_back_payment
+  one_voluntary  | 41            | :needs_voluntary
+  all_voluntary  | 160           | :needs_voluntary
+  one_unverified | 161           | :needs_verification
+  all_unverified | 166           | :needs_verification
+  too_many       | 167           | :out_of_reach
+}
+
+test "the outlook changes at the exact month" {
+  rung = each(Rung.all)
+  member = member_with("1967-04-02", [
+    "employment,2000-01,2000-12,confirmed", "employment,2024-06,2025-05,unverified",
+  ])
+  office_rules = rules.parse(example_rules.replace(",120,", ",{rung.required},"))
+  found = assess(member, month("2027-01"), office_rules)
+  expect found.outlook == rung.outlook
+  expect found.spare() == 160 - rung.required
+}
+
+test "the requirement is the one in force at pension age, or now for someone older" {
+  expect standing_of("1952-07-31", [], now: "2010-01").required == 300
+  expect standing_of("1952-08-02", [], now: "2010-01").required == 120
+  expect standing_of("1940-01-02", [], now: "2017-07").required == 300
+  expect standing_of("1940-01-02", [], now: "2017-08").required == 120
+}
+
+test "a member with no requirement isn't guessed at" {
+  office_rules = rules.parse("{helpers.rules_header}required,1961-04,2026-12,65,,,,120")
+  expect assess(member_with("1950-04-02", []), month("2027-01"), office_rules) fails NoRequirement {
+    id: "1",
+  }
+}
