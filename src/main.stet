@@ -4,11 +4,13 @@ import cli
 import io
 import system
 import time
-import ./calendar
+import ./calendar { Month }
+import ./contacts
 import ./history
-import ./records
-import ./rules
+import ./records { Member }
+import ./rules { Rules }
 import ./sheet
+import ./standing { Standing }
 import ./tables
 
 // Classifies the months of members' pension records, and lists whom to contact first.
@@ -21,6 +23,7 @@ data Options {
 }
 
 type Command =
+  | contacts              // list the members who could still avoid falling short, by deadline
   | months(member: Text)  // show how each month of one member's history counts
 
 Options is cli.Cli { on as "--on DATE", command as "COMMAND" }
@@ -48,6 +51,13 @@ fn load<T: Owned>(name: Str, path: Path, parse: fn(Str) -> T fails sheet.Refused
   }
 }
 
+fn assess_all(members: Map<Text, Member>, now: Month, office_rules: Rules) -> List<Standing> {
+  members.map((_, member) => standing.assess(member, now, office_rules)) catch e {
+    message = "the rule table has no required rule for member \"{e.id}\", now or later"
+    fail Stopped { exit_code: bad_data, messages: [message] }
+  }
+}
+
 fn run(options: Options) {
   office_rules = load(options.rules.text(), options.rules.path(), text => rules.parse(text))
   var members =
@@ -61,6 +71,8 @@ fn run(options: Options) {
   today = options.on else calendar.date_in_japan(Clock.now())
   now = calendar.month_of(today)
   output = match options.command {
+    :contacts =>
+      tables.contact_list(contacts.ranked(assess_all(members, now, office_rules))).aligned()
     :months(id) => {
       member = members.get(id)
         else fail Stopped { exit_code: bad_request, messages: ["there is no member \"{id}\""] }

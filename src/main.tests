@@ -50,6 +50,31 @@ test "months shows each run of like months" with scenarios {
   })
 }
 
+const example_contacts = """
+  rank  deadline    member  name       outlook             required  confirmed  repairable  spare  unverified
+     1  2027-01-31  1004    田中 美咲  needs_back_payment       120         90          25    129          12
+     2  2027-05-31  1003    高橋 健    needs_back_payment       120         78          21    128           0
+     3              1006    渡辺 和子  needs_verification       120         60           0    -40          60
+     4              1005    伊藤 誠    needs_voluntary          120         72           0     46           0
+  """
+
+test "contacts ranks the members who can still avoid falling short" with scenarios {
+  with_example(() => { expect ask("contacts") == printed(example_contacts) })
+}
+
+test "a table with no requirement gives no list" with scenarios {
+  with_example(() => {
+    write_file(
+      "rules.csv",
+      helpers.example_rules.replace("required,2017-08,,", "required,2017-08,2026-12,"),
+    )
+    expect ask("contacts") == CommandResult {
+      exit_code: 1,
+      stderr: "the rule table has no required rule for member \"1001\", now or later\n",
+    }
+  })
+}
+
 test "a gap is shown as repairable on its last day, and not on the next" with scenarios {
   with_example(() => {
     expect ask("months 1004", on: "2027-01-31").stdout.contains("2027-01-31")

@@ -5,6 +5,7 @@ import ./calendar
 import ./credit { Credit }
 import ./history { History }
 import ./records { Member }
+import ./standing { Standing }
 import ./verdict { Payment, Verdict }
 
 type Column { title: Text, align: unicode.Align }
@@ -17,6 +18,39 @@ pub type Table { columns: List<Column>, rows: List<List<Text>> }
 pub fn Table.aligned(self) -> Text {
   titles: List<List<Text>> = [@columns.map(column => column.title)]
   unicode.format_table(titles + @rows, @columns.map(column => column.align))
+}
+
+pub fn contact_list(ranked: [Standing]) -> Table {
+  columns: List<Column> = [
+    numbers("rank"),
+    words("deadline"),
+    words("member"),
+    words("name"),
+    words("outlook"),
+    numbers("required"),
+    numbers("confirmed"),
+    numbers("repairable"),
+    numbers("spare"),
+    numbers("unverified"),
+  ]
+  var rows = List<List<Text>>()
+  for at, member in ranked {
+    totals = member.totals
+    rows.push([
+      "{at + 1}",
+      deadline_cell(totals.next_deadline),
+      member.id,
+      member.name,
+      member.outlook.name,
+      "{member.required}",
+      "{totals.confirmed}",
+      "{totals.repairable}",
+      "{member.spare()}",
+      "{totals.unverified}",
+    ])
+  }
+
+  Table { columns, rows }
 }
 
 // Neighboring months that would read the same share a row.
@@ -65,7 +99,7 @@ fn month_cells(member: Member, month: Int, judged: Verdict) -> List<Text> {
     share_cell(confirmed),
     if hoped == confirmed { "" } else { "{counts_toward(hoped)} {share_cell(hoped)}".trim() },
     payment_name(judged.payment),
-    if judged.payment is :repairable(deadline) { calendar.last_day_text(deadline) } else { "" },
+    deadline_cell(judged.open_deadline()),
     if judged.earned.lacks_rule { "no_rule" } else { "" },
   ]
 }
@@ -81,6 +115,10 @@ fn counts_toward(earned: Credit) -> Str {
 
 fn share_cell(earned: Credit) -> Text {
   if earned.share == 0 { "" } else { credit.share_text(earned.share) }
+}
+
+fn deadline_cell(deadline: Int?) -> Text {
+  if deadline is some(month) { calendar.last_day_text(month) } else { "" }
 }
 
 table payment_name(payment: Payment) -> Str {
