@@ -8,6 +8,7 @@ import ./calendar { Month }
 import ./contacts
 import ./history
 import ./records { Member }
+import ./report
 import ./rules { Rules }
 import ./sheet
 import ./standing { Standing }
@@ -23,7 +24,9 @@ data Options {
 }
 
 type Command =
+  | report                // total the members by outlook, and give the contact list
   | contacts              // list the members who could still avoid falling short, by deadline
+  | members               // give every member's totals
   | months(member: Text)  // show how each month of one member's history counts
 
 Options is cli.Cli { on as "--on DATE", command as "COMMAND" }
@@ -71,6 +74,8 @@ fn run(options: Options) {
   today = options.on else calendar.date_in_japan(Clock.now())
   now = calendar.month_of(today)
   output = match options.command {
+    :report => report.text(assess_all(members, now, office_rules), today)
+    :members => tables.members(assess_all(members, now, office_rules)).aligned()
     :contacts =>
       tables.contact_list(contacts.ranked(assess_all(members, now, office_rules))).aligned()
     :months(id) => {

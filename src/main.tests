@@ -62,6 +62,61 @@ test "contacts ranks the members who can still avoid falling short" with scenari
   with_example(() => { expect ask("contacts") == printed(example_contacts) })
 }
 
+test "report totals the members by outlook, above the contact list" with scenarios {
+  with_example(() => {
+    expect ask("report") == printed("""
+      Outlook on 2027-01-07
+      outlook             members  meaning
+      qualified                 1  has enough confirmed months
+      on_track                  1  will have, by paying the compulsory months ahead
+      needs_back_payment        2  must also pay for gaps
+      needs_voluntary           1  must also contribute voluntarily
+      needs_verification        1  must also have unverified periods confirmed
+      out_of_reach              1  falls short even with all of those
+      total                     7
+
+      Members with unverified months, which aren't counted as confirmed: 2
+
+      Contact list
+      {example_contacts}
+      """)
+  })
+}
+
+test "report warns of months that no rule covers" with scenarios {
+  with_example(() => {
+    write_file(
+      "periods.csv",
+      "member,kind,from,to,status\n1007,self_paid,1978-01,1978-02,confirmed",
+    )
+    expect ask("report").stdout
+      .contains("Warning: members with recorded months that no rule covers: 1\n")
+  })
+}
+
+test "an office with no members has nobody to contact" with scenarios {
+  with_example(() => {
+    write_file("members.csv", "member,name,born")
+    write_file("periods.csv", "member,kind,from,to,status")
+    expect ask("report").stdout.ends_with(" 0\n\nThere is nobody to contact.\n")
+  })
+}
+
+test "members gives everybody's totals, with the unverified ones apart" with scenarios {
+  with_example(() => {
+    expect ask("members") == printed("""
+      member  name       outlook             required  confirmed  amount  unverified  unverified_amount  lapsed  repairable  deadline    compulsory_ahead  voluntary_ahead  no_rule
+      1001    佐藤 花子  qualified                120        309  279.50           0               0.00     179          15  2027-01-31                 0              110        0
+      1002    鈴木 一郎  on_track                 120         77   45.00           0               0.00      44          16  2027-01-31               343              120        0
+      1003    高橋 健    needs_back_payment       120         78   78.00           0               0.00     352          21  2027-05-31                29              120        0
+      1004    田中 美咲  needs_back_payment       120         90   90.00          12              12.00     351          25  2027-01-31                14              120        0
+      1005    伊藤 誠    needs_voluntary          120         72   72.00           0               0.00     408           0                             0               94        0
+      1006    渡辺 和子  needs_verification       120         60   60.00          60              60.00     420           0                             0               20        0
+      1007    山本 進    out_of_reach             120         36   36.00           0               0.00     444           0                             0               13        0
+      """)
+  })
+}
+
 test "a table with no requirement gives no list" with scenarios {
   with_example(() => {
     write_file(

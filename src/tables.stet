@@ -5,7 +5,7 @@ import ./calendar
 import ./credit { Credit }
 import ./history { History }
 import ./records { Member }
-import ./standing { Standing }
+import ./standing { Outlook, Standing }
 import ./verdict { Payment, Verdict }
 
 type Column { title: Text, align: unicode.Align }
@@ -18,6 +18,58 @@ pub type Table { columns: List<Column>, rows: List<List<Text>> }
 pub fn Table.aligned(self) -> Text {
   titles: List<List<Text>> = [@columns.map(column => column.title)]
   unicode.format_table(titles + @rows, @columns.map(column => column.align))
+}
+
+pub fn outlooks(standings: [Standing]) -> Table {
+  var rows = List<List<Text>>()
+  for outlook in Outlook.all {
+    count = standings.count(member => member.outlook == outlook)
+    rows.push([outlook.name, "{count}", outlook.meaning])
+  }
+
+  rows.push(["total", "{standings.size}", ""])
+  Table { columns: [words("outlook"), numbers("members"), words("meaning")], rows }
+}
+
+pub fn members(standings: [Standing]) -> Table {
+  columns: List<Column> = [
+    words("member"),
+    words("name"),
+    words("outlook"),
+    numbers("required"),
+    numbers("confirmed"),
+    numbers("amount"),
+    numbers("unverified"),
+    numbers("unverified_amount"),
+    numbers("lapsed"),
+    numbers("repairable"),
+    words("deadline"),
+    numbers("compulsory_ahead"),
+    numbers("voluntary_ahead"),
+    numbers("no_rule"),
+  ]
+  var rows = List<List<Text>>()
+  for member in standings {
+    totals = member.totals
+    rows.push([
+      member.id,
+      member.name,
+      member.outlook.name,
+      "{member.required}",
+      "{totals.confirmed}",
+      credit.amount_text(totals.amount),
+      "{totals.unverified}",
+      credit.amount_text(totals.unverified_amount),
+      "{totals.lapsed}",
+      "{totals.repairable}",
+      deadline_cell(totals.next_deadline),
+      "{totals.compulsory_ahead}",
+      "{totals.voluntary_ahead}",
+      "{totals.lacking_rule}",
+    ])
+  }
+
+  Table { columns, rows }
 }
 
 pub fn contact_list(ranked: [Standing]) -> Table {
