@@ -24,12 +24,20 @@ data Options {
 }
 
 type Command =
-  | report                // total the members by outlook, and give the contact list
-  | contacts              // list the members who could still avoid falling short, by deadline
-  | members               // give every member's totals
-  | months(member: Text)  // show how each month of one member's history counts
+  | report  // total the members by outlook, and give the contact list
+  | contacts(Layout)  // list the members who could still avoid falling short, by deadline
+  | members(Layout)  // give every member's totals
+  | months(member: Text, Layout)  // show how each month of one member's history counts
+
+data Layout {
+  csv: Bool,  // write CSV for a spreadsheet
+}
 
 Options is cli.Cli { on as "--on DATE", command as "COMMAND" }
+
+fn Layout.show(self, cells: tables.Table) -> Text {
+  if @csv { cells.spreadsheet() } else { cells.aligned() }
+}
 
 // Why a run ended without its output, as the lines to print.
 data Stopped { exit_code: u8, messages: List<Text> }
@@ -75,13 +83,13 @@ fn run(options: Options) {
   now = calendar.month_of(today)
   output = match options.command {
     :report => report.text(assess_all(members, now, office_rules), today)
-    :members => tables.members(assess_all(members, now, office_rules)).aligned()
-    :contacts =>
-      tables.contact_list(contacts.ranked(assess_all(members, now, office_rules))).aligned()
-    :months(id) => {
+    :members(layout) => layout.show(tables.members(assess_all(members, now, office_rules)))
+    :contacts(layout) =>
+      layout.show(tables.contact_list(contacts.ranked(assess_all(members, now, office_rules))))
+    :months(id, layout) => {
       member = members.get(id)
         else fail Stopped { exit_code: bad_request, messages: ["there is no member \"{id}\""] }
-      tables.months(member, history.of(member, now, office_rules)).aligned()
+      layout.show(tables.months(member, history.of(member, now, office_rules)))
     }
   }
 

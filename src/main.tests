@@ -1,4 +1,5 @@
 // These tests run the real main on a simulated machine that has the files in example/.
+import csv
 import server/scenarios { CommandResult, run_command, write_file }
 import ./helpers
 
@@ -114,6 +115,23 @@ test "members gives everybody's totals, with the unverified ones apart" with sce
       1006    渡辺 和子  needs_verification       120         60   60.00          60              60.00     420           0                             0               20        0
       1007    山本 進    out_of_reach             120         36   36.00           0               0.00     444           0                             0               13        0
       """)
+  })
+}
+
+test "--csv gives the same cells, and a spreadsheet can't run or change them" with scenarios {
+  with_example(() => {
+    write_file("members.csv", "member,name,born\n007,\"=1+1, 花子\",1967-04-02")
+    write_file(
+      "periods.csv",
+      "member,kind,from,to,status\n007,full_exemption,2000-01,2000-03,confirmed",
+    )
+    list = ask("contacts --csv").stdout
+    expect list.starts_with("\u{feff}rank,deadline,member,")
+    expect csv.rows(list, ',')[1]
+      == ["1", "2027-01-31", "'007", "'=1+1, 花子", "needs_voluntary", "120", "3", "25", "31", "0"]
+    expect csv.rows(ask("members --csv").stdout, ',')[1][4..6] == ["3", "1.00"]
+    expect csv.rows(ask("months 007 --csv").stdout, ',')[3][..6]
+      == ["'2000-01", "'2000-03", "3", "full_exemption", "both", "'1/3"]
   })
 }
 

@@ -1,5 +1,6 @@
 // Lays the results out as rows of cells, for a terminal or a spreadsheet.
 
+import csv
 import unicode
 import ./calendar
 import ./credit { Credit }
@@ -8,16 +9,26 @@ import ./records { Member }
 import ./standing { Outlook, Standing }
 import ./verdict { Payment, Verdict }
 
-type Column { title: Text, align: unicode.Align }
+type Column { title: Text, align: unicode.Align, format: csv.ColumnFormat }
 
-fn words(title: Str) -> Column { Column { title, align: :left } }
-fn numbers(title: Str) -> Column { Column { title, align: :right } }
+fn words(title: Str) -> Column { Column { title, align: :left, format: :words } }
+fn numbers(title: Str) -> Column { Column { title, align: :right, format: :general } }
+fn dates(title: Str) -> Column { Column { title, align: :left, format: :general } }
 
 pub type Table { columns: List<Column>, rows: List<List<Text>> }
 
 pub fn Table.aligned(self) -> Text {
   titles: List<List<Text>> = [@columns.map(column => column.title)]
   unicode.format_table(titles + @rows, @columns.map(column => column.align))
+}
+
+// Without the byte-order mark, Excel garbles Japanese names.
+pub fn Table.spreadsheet(self) -> Text {
+  var writer = csv.Writer.for_people(',', @columns.map(column => column.format))
+  writer.write_row(@columns.map(column => column.title))
+  for row in @rows { writer.write_row(row) }
+
+  "\u{feff}{writer.take_text()}"
 }
 
 pub fn outlooks(standings: [Standing]) -> Table {
@@ -43,7 +54,7 @@ pub fn members(standings: [Standing]) -> Table {
     numbers("unverified_amount"),
     numbers("lapsed"),
     numbers("repairable"),
-    words("deadline"),
+    dates("deadline"),
     numbers("compulsory_ahead"),
     numbers("voluntary_ahead"),
     numbers("no_rule"),
@@ -75,7 +86,7 @@ pub fn members(standings: [Standing]) -> Table {
 pub fn contact_list(ranked: [Standing]) -> Table {
   columns: List<Column> = [
     numbers("rank"),
-    words("deadline"),
+    dates("deadline"),
     words("member"),
     words("name"),
     words("outlook"),
@@ -128,7 +139,7 @@ pub fn months(member: Member, life: History) -> Table {
     words("share"),
     words("if_verified"),
     words("payment"),
-    words("deadline"),
+    dates("deadline"),
     words("warning"),
   ]
   Table { columns, rows }
