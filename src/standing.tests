@@ -1,5 +1,7 @@
+import time
 import ./credit { whole }
 import ./helpers { example_rules, member_with, month }
+import ./model
 
 fn standing_of(born: Str, periods: [Str], now: Str = "2027-01") -> Standing {
   assess(member_with(born, periods), month(now), rules.parse(example_rules))
@@ -66,5 +68,67 @@ test "a member with no requirement isn't guessed at" {
   office_rules = rules.parse("{helpers.rules_header}required,1961-04,2026-12,65,,,,120")
   expect assess(member_with("1950-04-02", []), month("2027-01"), office_rules) fails NoRequirement {
     id: "1",
+  }
+}
+
+type YearsOld = Int where 15 <= it <= 75
+type Quarters = Int where 0 <= it <= 280
+type Length = Int where 0 <= it <= 150
+type Nudge = Int where -1 <= it <= 1
+
+// A period starts some quarters after birth, or before today, so that some meet the open gaps.
+data Drawn {
+  kind: model.Kind,
+  start: Quarters,
+  is_recent: Bool,
+  length: Length,
+  is_confirmed: Bool,
+}
+
+fn Drawn.record(self, born: time.YearMonth, now: time.YearMonth) -> model.Record {
+  from = if @is_recent { model.later(now, 3 - @start % 36) } else { model.later(born, @start * 3) }
+  model.Record { kind: @kind, from, to: model.later(from, @length), is_confirmed: @is_confirmed }
+}
+
+test "a member's totals and outlook agree with the model" (
+  age: YearsOld,
+  birth_month: time.Month,
+  birth_day: time.Day,
+  days_on: u16,
+  drawn: List<Drawn>,
+  nudge: Nudge,
+) {
+  today = helpers.date("2018-01-01").plus_days(days_on % 4000) else panic("that's a date")
+  born =
+    time.YearMonth { year: today.year - age, month: birth_month }.first_day().with_day(birth_day)
+  history_records = drawn.map(period => period.record(born.year_month(), today.year_month()))
+  sums = model.expected(born, history_records, today)
+
+  rows = history_records.map(record => {
+    "{record.kind},{record.from},{record.to},{if record.is_confirmed { "confirmed" } else { "unverified" }}"
+  })
+
+  member = member_with("{born}", rows.map(row => row[..]))
+
+  // The requirement is tried at each edge between two outlooks.
+  for edge in [
+    sums.confirmed,
+    sums.if_paying_on,
+    sums.if_back_paying,
+    sums.if_volunteering,
+    sums.if_all_verified,
+  ] {
+    required = max(edge + nudge, 0)
+    office_rules = rules.parse(example_rules.replace(",120,", ",{required},"))
+    found = assess(member, calendar.month_of(today), office_rules)
+    totals = found.totals
+    expect found.outlook.name == sums.outlook(required)
+    expect found.spare() == sums.if_volunteering - required
+    expect (totals.confirmed, totals.unverified) == (sums.confirmed, sums.unverified)
+    expect (totals.amount, totals.unverified_amount)
+      == (sums.amount * whole / 6, sums.unverified_amount * whole / 6)
+    expect (totals.repairable, totals.lapsed) == (sums.deadlines.size, sums.lapsed)
+    expect totals.next_deadline.map(last => calendar.last_day_text(last))
+      == sums.deadlines.min().map(day => "{day}")
   }
 }
