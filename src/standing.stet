@@ -45,13 +45,32 @@ pub fn assess(member: Member, now: Month, office_rules: Rules) -> Standing {
       and (result.outlook is :qualified) == (result.totals.confirmed >= result.required)
   }
 
+  // Nobody is left to carry on as they are, unless that is enough.
+  claim if succeeds {
+    (result.outlook is :qualified | :on_track)
+      == (result.totals.confirmed + months.count(month => month.payment is :compulsory_ahead)
+        >= result.required)
+  }
+
   // Nobody is given up on who has enough different months left, nor promised a month twice.
   claim if succeeds {
     (result.outlook is :out_of_reach)
       == (months.count(month => could_count(month)) < result.required)
   }
 
-  claim if succeeds and result.totals.next_deadline is some(deadline) { deadline >= now }
+  claim if succeeds {
+    result.totals.repairable == months.count(month => month.payment is :repairable(_))
+  }
+
+  claim if succeeds {
+    result.totals.amount == months.sum(month => Int(month.earned.confirmed.share))
+  }
+
+  // The deadline that's shown hasn't passed, and is the nearest of the member's repairable gaps.
+  claim if succeeds and result.totals.next_deadline is some(deadline) {
+    deadline >= now and any month in months { month.payment == :repairable(deadline) }
+  }
+
   claim if succeeds {
     every month in months {
       if month.payment is :repairable(deadline) {

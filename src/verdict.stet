@@ -53,6 +53,10 @@ pub fn judge(member: Member, month: Month, now: Month, office_rules: Rules) -> V
     result.payment is not :repairable(_)
   }
 
+  claim (result.payment is :compulsory_ahead)
+    == (month >= now and rule_then is some(:compulsory(_)))
+  claim (result.payment is :voluntary_ahead) == (month >= now and rule_then is some(:voluntary))
+
   // No month is both earned and still to be paid for.
   claim if result.earned.confirmed.is_qualifying { result.payment is :not_due }
 
