@@ -84,6 +84,13 @@ test "report totals the members by outlook, above the contact list" with scenari
   })
 }
 
+test "without --on, the report is for today in Japan" with scenarios {
+  with_example(() => {
+    today = calendar.date_in_japan(Clock.now())
+    expect run_command("report {inputs}") == ask("report", on: "{today}")
+  })
+}
+
 test "report warns of months that no rule covers" with scenarios {
   with_example(() => {
     write_file(
