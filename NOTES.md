@@ -15,3 +15,15 @@ SPEC.md is a brief, so these were decided without the office.
 4. An unverified period never changes a confirmed total, and never hides a deadline.
 5. Everyone who is heading to fall short and can still avoid it is on the contact list, once, with the nearest deadline first.
 6. No report is made from input that was only partly understood.
+
+## Other rules
+- A month earns nothing until it's over. The report's own month is a month ahead, even if it's prepaid or inside a period with no end.
+- A deadline is a month's last day, and payment on that day is in time. Weekends and holidays don't move it.
+- An age is reached on the day before the birthday, and a month is judged by the age at its end.
+- Where records overlap, eligibility and the share of the amount may come from different ones.
+- Paying for a compulsory or voluntary month is taken to make it count toward eligibility.
+- Months ahead exist only where the table has a `compulsory` or `voluntary` row, so the current rows should have an empty `to`.
+- A member's requirement is the one in force in the first month, from the report's on, in which a `required` row covers their age. If there's none, the run stops with 1.
+- The amount is in months, rounded down to two places when shown. It isn't capped at a full pension, or turned into yen.
+- A period is refused if it begins before its member's month of birth, or names a member or a kind that isn't listed. So is a rule with a value in a column that it doesn't use.
+- Ids are compared as text, so 07 and 7 are different members. The id settles the last ties on the contact list.
