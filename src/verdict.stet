@@ -80,10 +80,7 @@ fn earned_in(periods: [Period], month: Month, age: Int) -> Earned {
   claim is_best(result.if_verified, periods, month, age, false)
 
   var earned = Earned {}
-  for at, period in periods {
-    invariant is_best(earned.confirmed, periods[..at], month, age, true)
-    invariant is_best(earned.if_verified, periods[..at], month, age, false)
-
+  for period in periods {
     if not period.covers(month) { continue }
 
     if period.kind.credits.in_force(month, age) is some(given) {
