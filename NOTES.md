@@ -26,4 +26,5 @@ SPEC.md is a brief, so these were decided without the office.
 - A member's requirement is the one in force in the first month, from the report's on, in which a `required` row covers their age. If there's none, the run stops with 1.
 - The amount is in months, rounded down to two places when shown. It isn't capped at a full pension, or turned into yen.
 - A period is refused if it begins before its member's month of birth, or names a member or a kind that isn't listed. So is a rule with a value in a column that it doesn't use.
+- A bad row is named once, by the line that it starts on, and later rows aren't compared with it. If a file has a bad header or isn't UTF-8, that alone is reported.
 - Ids are compared as text, so 07 and 7 are different members. The id settles the last ties on the contact list.

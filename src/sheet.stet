@@ -52,29 +52,88 @@ pub fn Row.first_and_last(self) -> (Month, Month) {
   (first, last)
 }
 
-// Passes `handle` each row that isn't blank. It goes on after a row's mistake, so that one run
-// finds them all. The file may have other columns too, and in any order.
+// Passes `handle` each row that isn't blank. It goes on after a bad row, so that one run finds them
+// all. The file may have other columns too, and in any order.
 pub fn each_row(text: Str, columns: [Str], handle: fn(Row) fails Mistake) {
-  var problems = List<Problem>()
-  {
-    var reader = csv.named_reader(text, ',')
-    reader.rename_columns(name => unicode.trim(name))
-    missing = columns.filter(column => not reader.names.any(name => name == column))
-    if not missing.is_empty() {
-      fail Refused {
-        problems: [Problem { line: 1, message: "the header lacks {missing.join(", ")}" }],
-      }
-    }
+  var source = Source.new(text)
+  names = read_header(edit source, columns) catch mistake {
+    fail Refused { problems: [source.problem(mistake)] }
+  }
 
-    while reader.next() {
-      if reader.row.all(cell => cell.is_blank()) { continue }
-      handle(Row { names: reader.names, cells: reader.row }) catch mistake {
-        problems.push(Problem { line: reader.line, message: mistake.message })
-      }
+  var problems = List<Problem>()
+  loop {
+    {
+      if not source.next() { break }
+
+      cells = source.reader.row
+      if cells.size != names.size { fail bad_csv(:wrong_cell_count) }
+      if not cells.all(cell => cell.is_blank()) { handle(Row { names, cells }) }
+    } catch mistake {
+      problems.push(source.problem(mistake))
     }
-  } catch csv.ParseError(damage) {
-    problems.push(Problem { line: damage.line, message: "{damage.kind.message()}" })
   }
 
   if not problems.is_empty() { fail Refused { problems } }
+}
+
+fn read_header(edit source: Source, columns: [Str]) -> List<Text> {
+  var names = List<Text>()
+  if source.next() {
+    for cell in source.reader.row {
+      name = unicode.trim(cell)
+      if not name.is_empty() and names.has(name) { fail bad_csv(:duplicate_column) }
+      names.push(name)
+    }
+  }
+
+  missing = columns.filter(column => not names.has(column))
+  if not missing.is_empty() {
+    fail Mistake { message: "the header lacks {missing.join(", ")}" }
+  }
+
+  names
+}
+
+fn bad_csv(kind: csv.ErrorKind) -> Mistake { Mistake { message: "{kind.message()}" } }
+
+// A file that's being read. It goes by lines, since a `csv.Reader` can't get past a damaged row.
+type Source { reader: csv.LineReader, unread: [u8] }
+
+fn Source.new(text: Str) -> Source {
+  var reader = csv.line_reader(',')
+
+  // Without these, a quote that's left open would hide the rows after it.
+  reader.reread_after_error = true
+  reader.max_row_bytes = text.size + 1
+  Source { reader, unread: text.bytes }
+}
+
+// Moves to the next row, even if that fails. Returns false at the end of the file.
+fn Source.next(edit self) -> Bool {
+  while @read_line() is some(outcome) {
+    match outcome {
+      :row => return true
+      :invalid(kind) => fail bad_csv(kind)
+      :need_input => {}
+    }
+  }
+
+  false
+}
+
+fn Source.read_line(edit self) -> csv.LineResult? {
+  if @reader.reread_next() is some(outcome) { return outcome }
+  if @unread.is_empty() {
+    return if @reader.is_mid_row() { @reader.end() } else { none }
+  }
+
+  end = (@unread.find('\n') else @unread.size - 1) + 1
+  outcome = @reader.add_line(@unread[..end])
+  @unread = @unread[end..]
+  outcome
+}
+
+// An empty file has no lines, and its header is missing from the first.
+fn Source.problem(self, mistake: Mistake) -> Problem {
+  Problem { line: max(@reader.line, 1), message: mistake.message }
 }

@@ -25,10 +25,70 @@ test "a header has to have every column" {
   expect problems("from,until\n") == ["1: the header lacks to"]
 }
 
-test "every bad row is reported, up to any damage that ends the reading" {
+test "a bad header is the only problem, since no row can be read without it" {
+  expect problems("\nfrom,until\nx,") == ["2: the header lacks to"]
+  expect problems("from,to, to\nx,,") == ["1: {csv.ErrorKind.duplicate_column.message()}"]
+  expect problems("from,t\"o\nx,") == ["1: {csv.ErrorKind.bare_quote.message()}"]
+}
+
+test "any number of columns may have no name" {
+  expect spans("from,to,,\n0000-01,0000-02,,") == [(0, 1)]
+}
+
+test "bad rows are still reported after one with too few cells" {
   expect problems("from,to\n2020-02,2020-01\n2020-01,2020-01\n\nJan-20,\n2020-01\nx,") == [
     "2: to is before from",
     "5: from must be a month such as 2027-01, not \"Jan-20\"",
     "6: {csv.ErrorKind.wrong_cell_count.message()}",
+    "7: from must be a month such as 2027-01, not \"x\"",
   ]
+}
+
+test "a quote that's left open hides no later row" {
+  expect problems("from,to\n\"2020-01,\n2020-01,\n2020-02,2020-01")
+    == ["2: {csv.ErrorKind.unclosed_quote.message()}", "4: to is before from"]
+}
+
+type Fate = handled | skipped | named
+
+table Sample   | fate: Fate | cells: Str {
+  plain        | :handled   | "2020-01,,"
+  quoted       | :handled   | "\"2020-01\",,\"a, \"\"b\"\"\""
+  two_lines    | :handled   | "2020-01,,\"a\nb\""
+  empty        | :skipped   | ""
+  blank        | :skipped   | ", ,"
+  bad_month    | :named     | "x,,"
+  too_short    | :named     | "2020-01,"
+  too_long     | :named     | "2020-01,,,"
+  stray_quote  | :named     | "2020-01,,a\"b"
+  after_quote  | :named     | "2020-01,,\"a\"b"
+  open_quote   | :named     | "2020-01,,\"a"
+  stray_return | :named     | "2020-01,,a\rb"
+}
+
+test "each row is handled, skipped or named, whatever rows are around it" (
+  samples: List<Sample>,
+  is_windows: Bool,
+  has_last_ending: Bool,
+) {
+  ending = if is_windows { "\r\n" } else { "\n" }
+  var text = "from,to,note", bad_lines = List<Int>()
+  for sample in samples {
+    text.add(ending)
+    if sample.fate is :named { bad_lines.push(text.count("\n") + 1) }
+    text.add(sample.cells)
+  }
+
+  if has_last_ending { text.add(ending) }
+
+  var handled = 0, named = List<Int>()
+  each_row(text, ["from", "to"], row => {
+    _ = row.first_and_last()
+    handled += 1
+  }) catch refused {
+    named = refused.problems.map(problem => problem.line)
+  }
+
+  expect named == bad_lines
+  expect handled == samples.count(sample => sample.fate is :handled)
 }
