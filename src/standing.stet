@@ -39,6 +39,18 @@ pub data NoRequirement { id: Text }
 pub fn assess(member: Member, now: Month, office_rules: Rules) -> Standing {
   spec months = history.of(member, now, office_rules).verdicts
 
+  // The requirement is the first that will apply to the member, from this month on. Only a member
+  // to whom none ever will is refused.
+  claim fails == every month: Month {
+    month < now or requirement_in(month, member, office_rules) is none
+  }
+
+  claim if succeeds {
+    is_first_requirement(result.required, member, now, office_rules)
+  }
+
+  claim if succeeds { result.id == member.id and result.name == member.name }
+
   // Nobody is called qualified on anything but confirmed months, each counted once.
   claim if succeeds {
     result.totals.confirmed == months.count(month => month.earned.confirmed.is_qualifying)
@@ -93,6 +105,14 @@ pub fn assess(member: Member, now: Month, office_rules: Rules) -> Standing {
 // The requirement is the one in force when the member can first claim: in the first month from now
 // on that a `required` rule covers them.
 fn required_of(member: Member, now: Month, office_rules: Rules) -> MonthCount? {
+  claim if result is some(required) {
+    is_first_requirement(required, member, now, office_rules)
+  } else {
+    every month: Month {
+      month < now or requirement_in(month, member, office_rules) is none
+    }
+  }
+
   start = calendar.age_start(member.born)
   claim_months = office_rules.required_months.rules.filter_map(rule => {
     (first, last) = rule.scope.months_for(start)
@@ -150,6 +170,29 @@ fn outlook_for(totals: Totals, required: Int) -> Outlook {
 
 // How many of the months within reach the member can miss. If it's negative, they lack that many.
 pub fn Standing.spare(self) -> Int { @totals.within_reach() - @required }
+
+// What the member would need, if they claimed their pension in that month.
+spec fn requirement_in(month: Month, member: Member, office_rules: Rules) -> MonthCount? {
+  office_rules.required_months.in_force(
+    month,
+    calendar.age_in(month, calendar.age_start(member.born)),
+  )
+}
+
+spec fn is_first_requirement(
+  required: MonthCount,
+  member: Member,
+  now: Month,
+  office_rules: Rules,
+) -> Bool {
+  any first: Month {
+    first >= now
+      and requirement_in(first, member, office_rules) == required
+      and every month: Month {
+        if now <= month < first { requirement_in(month, member, office_rules) is none }
+      }
+  }
+}
 
 spec fn is_consistent(month: Verdict) -> Bool {
   if month.earned.confirmed.is_qualifying {
