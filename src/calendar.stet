@@ -39,3 +39,14 @@ pub fn age_in(month: Month, start: AgeStart) -> Int {
 
 // Japan is nine hours ahead of UTC all year.
 pub fn date_in_japan(now: Moment) -> time.Date { time.date(now + 9h) }
+
+// Counting in months agrees with counting birthdays: a month's age is the number of them that have
+// come by the day after it ends.
+pub proof fn age_counts_birthdays(born: time.Date, month: Month, day_after: time.Date) {
+  require day_after.day == 1 and month_of(day_after) == month + 1
+
+  spec has_had_birthday =
+    born.month < day_after.month or (born.month == day_after.month and born.day <= day_after.day)
+  claim age_in(month, age_start(born))
+    == day_after.year - born.year - if has_had_birthday { 0 } else { 1 }
+}

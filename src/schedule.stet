@@ -26,6 +26,17 @@ pub fn Scope.months_for(self, start: AgeStart) -> (Int, Int) {
 }
 
 fn Scope.overlaps(self, other: Scope) -> Bool {
+  // Two scopes overlap just when some month and age is in both.
+  spec earliest = max(@first, other.first)
+  spec youngest = max(@min_age, other.min_age)
+  claim if result {
+    @covers(earliest, youngest) and other.covers(earliest, youngest)
+  } else {
+    every month: Int {
+      every age: Int { not (@covers(month, age) and other.covers(month, age)) }
+    }
+  }
+
   max(@first, other.first) <= min(@last, other.last)
     and max(@min_age, other.min_age) <= min(@max_age, other.max_age)
 }
@@ -41,6 +52,9 @@ pub fn empty<T>() -> Schedule<T> { Schedule { rules: [] } }
 
 // Returns false, and adds nothing, if some month and age would then have two rules.
 pub fn Schedule.add(edit self, scope: Scope, take value: T) -> Bool {
+  claim result == every rule in old @rules { not scope.overlaps(rule.scope) }
+  claim identical(@rules, if result { old @rules + [Rule { scope, value }] } else { old @rules })
+
   if @rules.any(rule => scope.overlaps(rule.scope)) { return false }
 
   @rules.push(Rule { scope, value })
