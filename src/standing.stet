@@ -64,10 +64,32 @@ pub fn assess(member: Member, now: Month, office_rules: Rules) -> Standing {
         >= result.required)
   }
 
+  // A member is asked for the least that would be enough.
+  spec if_paying_on = months.count(month => counts_by_paying_on(month))
+  spec if_back_paying = months.count(month => counts_by_back_paying(month))
+  spec if_paying_all = months.count(month => counts_by_paying_all(month))
+  spec if_all_verified = months.count(month => could_count(month))
+  claim if succeeds {
+    (result.outlook is :needs_back_payment) == (if_paying_on < result.required <= if_back_paying)
+      and (result.outlook is :needs_voluntary)
+        == (if_back_paying < result.required <= if_paying_all)
+      and (result.outlook is :needs_verification)
+        == (if_paying_all < result.required <= if_all_verified)
+  }
+
+  claim if succeeds { result.spare() == if_paying_all - result.required }
+
+  // Nobody is asked for something that they can't do.
+  claim if succeeds and result.outlook is :needs_back_payment {
+    result.totals.next_deadline is not none
+  }
+
+  claim if succeeds and result.outlook is :needs_voluntary { result.totals.voluntary_ahead > 0 }
+  claim if succeeds and result.outlook is :needs_verification { result.totals.unverified > 0 }
+
   // Nobody is given up on who has enough different months left, nor promised a month twice.
   claim if succeeds {
-    (result.outlook is :out_of_reach)
-      == (months.count(month => could_count(month)) < result.required)
+    (result.outlook is :out_of_reach) == (if_all_verified < result.required)
   }
 
   claim if succeeds {
@@ -124,7 +146,22 @@ fn required_of(member: Member, now: Month, office_rules: Rules) -> MonthCount? {
 }
 
 fn add_up(months: [Verdict]) -> Totals {
-  claim if months.all(month => is_consistent(month)) {
+  // No month is in two of the totals that an outlook adds together.
+  spec are_consistent = months.all(month => is_consistent(month))
+  claim if are_consistent {
+    result.confirmed + result.compulsory_ahead == months.count(month => counts_by_paying_on(month))
+  }
+
+  claim if are_consistent {
+    result.confirmed + result.compulsory_ahead + result.repairable
+      == months.count(month => counts_by_back_paying(month))
+  }
+
+  claim if are_consistent {
+    result.within_reach() == months.count(month => counts_by_paying_all(month))
+  }
+
+  claim if are_consistent {
     result.within_reach() + result.only_by_verifying == months.count(month => could_count(month))
   }
 
@@ -201,6 +238,18 @@ spec fn is_consistent(month: Verdict) -> Bool {
     not (month.earned.if_verified.is_qualifying
       and month.payment is :compulsory_ahead | :voluntary_ahead)
   }
+}
+
+spec fn counts_by_paying_on(month: Verdict) -> Bool {
+  month.earned.confirmed.is_qualifying or month.payment is :compulsory_ahead
+}
+
+spec fn counts_by_back_paying(month: Verdict) -> Bool {
+  counts_by_paying_on(month) or month.payment is :repairable(_)
+}
+
+spec fn counts_by_paying_all(month: Verdict) -> Bool {
+  counts_by_back_paying(month) or month.payment is :voluntary_ahead
 }
 
 spec fn could_count(month: Verdict) -> Bool {
