@@ -51,6 +51,9 @@ pub fn assess(member: Member, now: Month, office_rules: Rules) -> Standing {
 
   claim if succeeds { result.id == member.id and result.name == member.name }
 
+  // This ties the lemmas about `add_up`, below, to the totals that a member is given.
+  claim if succeeds { result.totals == add_up(months) }
+
   // Nobody is called qualified on anything but confirmed months, each counted once.
   claim if succeeds {
     result.totals.confirmed == months.count(month => month.earned.confirmed.is_qualifying)
@@ -94,6 +97,11 @@ pub fn assess(member: Member, now: Month, office_rules: Rules) -> Standing {
 
   claim if succeeds {
     result.totals.repairable == months.count(month => month.payment is :repairable(_))
+      and result.totals.lapsed == months.count(month => month.payment is :lapsed(_))
+      and result.totals.compulsory_ahead
+        == months.count(month => month.payment is :compulsory_ahead)
+      and result.totals.voluntary_ahead == months.count(month => month.payment is :voluntary_ahead)
+      and result.totals.lacking_rule == months.count(month => month.earned.lacks_rule)
   }
 
   claim if succeeds {
@@ -164,6 +172,14 @@ fn add_up(months: [Verdict]) -> Totals {
   claim if are_consistent {
     result.within_reach() + result.only_by_verifying == months.count(month => could_count(month))
   }
+
+  claim if months.all(month => is_kept_if_verified(month)) {
+    result.confirmed + result.unverified
+      == months.count(month => month.earned.if_verified.is_qualifying)
+  }
+
+  claim result.amount + result.unverified_amount
+    == months.sum(month => Int(month.earned.if_verified.share))
 
   Totals {
     confirmed: months.count(month => month.earned.confirmed.is_qualifying),
@@ -240,6 +256,10 @@ spec fn is_consistent(month: Verdict) -> Bool {
   }
 }
 
+spec fn is_kept_if_verified(month: Verdict) -> Bool {
+  month.earned.if_verified.is_qualifying or not month.earned.confirmed.is_qualifying
+}
+
 spec fn counts_by_paying_on(month: Verdict) -> Bool {
   month.earned.confirmed.is_qualifying or month.payment is :compulsory_ahead
 }
@@ -272,6 +292,9 @@ pub proof fn totals_rest_on_confirmed_periods(
   spec of_b = add_up(history.of(b, now, office_rules).verdicts)
   claim of_a.confirmed == of_b.confirmed and of_a.amount == of_b.amount
   claim of_a.repairable == of_b.repairable and of_a.next_deadline == of_b.next_deadline
+  claim of_a.lapsed == of_b.lapsed
+  claim of_a.compulsory_ahead == of_b.compulsory_ahead
+  claim of_a.voluntary_ahead == of_b.voluntary_ahead
 
   spec life = history.of(a, now, office_rules)
   prove every at in 0..life.verdicts.size {
@@ -294,4 +317,46 @@ proof fn same_deadlines(a: [Verdict], b: [Verdict]) {
   claim a.filter_map(month => month.open_deadline()) == b.filter_map(month => month.open_deadline())
 
   if a.size > 0 { same_deadlines(a[..a.size - 1], b[..b.size - 1]) }
+}
+
+// The unverified totals are exactly what confirming every period would add.
+pub proof fn verifying_adds_the_unverified_totals(
+  member: Member,
+  verified: Member,
+  now: Month,
+  office_rules: Rules,
+) {
+  require verdict.is_verified_as(member, verified)
+
+  spec life = history.of(member, now, office_rules)
+  spec verified_life = history.of(verified, now, office_rules)
+  spec shown = add_up(life.verdicts)
+  spec gained = add_up(verified_life.verdicts)
+  claim gained.confirmed == shown.confirmed + shown.unverified
+  claim gained.amount == shown.amount + shown.unverified_amount
+
+  prove every at in 0..life.verdicts.size {
+    verified_life.verdicts[at].earned.confirmed == life.verdicts[at].earned.if_verified
+  } by {
+    verdict.verifying_gives_what_was_shown(member, verified, life.first + at, now, office_rules)
+  }
+
+  prove life.verdicts.all(month => is_kept_if_verified(month))
+  same_credits(life.verdicts, verified_life.verdicts)
+}
+
+proof fn same_credits(hoped: [Verdict], verified: [Verdict]) {
+  require hoped.size == verified.size
+  require every at in 0..hoped.size {
+    verified[at].earned.confirmed == hoped[at].earned.if_verified
+  }
+
+  claim verified.count(month => month.earned.confirmed.is_qualifying)
+    == hoped.count(month => month.earned.if_verified.is_qualifying)
+  claim verified.sum(month => Int(month.earned.confirmed.share))
+    == hoped.sum(month => Int(month.earned.if_verified.share))
+
+  if hoped.size > 0 {
+    same_credits(hoped[..hoped.size - 1], verified[..verified.size - 1])
+  }
 }

@@ -41,6 +41,7 @@ pub fn judge(member: Member, month: Month, now: Month, office_rules: Rules) -> V
   claim if month < now {
     is_best(result.earned.confirmed, member.periods, month, age_then, true)
       and is_best(result.earned.if_verified, member.periods, month, age_then, false)
+      and result.earned.lacks_rule == has_record_without_rule(member.periods, month, age_then)
   } else {
     result.earned == Earned {}
   }
@@ -53,9 +54,17 @@ pub fn judge(member: Member, month: Month, now: Month, office_rules: Rules) -> V
     result.payment is not :repairable(_)
   }
 
+  // Every other gap has lapsed.
+  claim (result.payment is :lapsed(_))
+    == (rule_then is some(:compulsory(window)) and is_gap and month + window < now)
+
   claim (result.payment is :compulsory_ahead)
     == (month >= now and rule_then is some(:compulsory(_)))
   claim (result.payment is :voluntary_ahead) == (month >= now and rule_then is some(:voluntary))
+
+  // Verifying a record never takes anything away.
+  claim if result.earned.confirmed.is_qualifying { result.earned.if_verified.is_qualifying }
+  claim result.earned.confirmed.share <= result.earned.if_verified.share
 
   // No month is both earned and still to be paid for.
   claim if result.earned.confirmed.is_qualifying { result.payment is :not_due }
@@ -78,6 +87,7 @@ pub fn judge(member: Member, month: Month, now: Month, office_rules: Rules) -> V
 fn earned_in(periods: [Period], month: Month, age: Int) -> Earned {
   claim is_best(result.confirmed, periods, month, age, true)
   claim is_best(result.if_verified, periods, month, age, false)
+  claim result.lacks_rule == has_record_without_rule(periods, month, age)
 
   var earned = Earned {}
   for period in periods {
@@ -138,6 +148,12 @@ spec fn is_best(
     })
 }
 
+spec fn has_record_without_rule(periods: [Period], month: Int, age: Int) -> Bool {
+  any period in periods {
+    period.first <= month <= period.last and period.kind.credits.in_force(month, age) is none
+  }
+}
+
 pub spec fn have_same_confirmed(a: Member, b: Member) -> Bool {
   a.born == b.born
     and (every period in a.periods { period.status is :unverified or b.periods.has(period) })
@@ -158,4 +174,27 @@ pub proof fn only_confirmed_periods_matter(
   claim judge(a, month, now, office_rules).earned.confirmed
     == judge(b, month, now, office_rules).earned.confirmed
   claim judge(a, month, now, office_rules).payment == judge(b, month, now, office_rules).payment
+}
+
+// `verified` is the member as they would be if each of their periods were confirmed.
+pub spec fn is_verified_as(member: Member, verified: Member) -> Bool {
+  verified.born == member.born
+    and verified.periods.size == member.periods.size
+    and every at, period in member.periods {
+      verified.periods[at] == Period { ..period, status: :confirmed }
+    }
+}
+
+// What a month is said to earn if verified is just what it does earn once that has happened.
+pub proof fn verifying_gives_what_was_shown(
+  member: Member,
+  verified: Member,
+  month: Month,
+  now: Month,
+  office_rules: Rules,
+) {
+  require is_verified_as(member, verified)
+
+  claim judge(verified, month, now, office_rules).earned.confirmed
+    == judge(member, month, now, office_rules).earned.if_verified
 }
