@@ -21,4 +21,10 @@ test "the list is by deadline, then by months to spare, then by id" {
     == ["tight a", "tight b", "roomy", "later", "no deadline"]
 }
 
+test "ids are ordered as text" {
+  ids: [Str] = ["7", "10", "07"]
+  standings = ids.map(id => standing_of(id, "1967-06-02", []))
+  expect ranked(standings).map(member => member.id) == ["07", "10", "7"]
+}
+
 test "a list can be empty" { expect ranked([]).is_empty() }
