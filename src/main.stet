@@ -63,6 +63,13 @@ fn load<T: Owned>(name: Str, path: Path, parse: fn(Str) -> T fails sheet.Refused
 }
 
 fn assess_all(members: Map<Text, Member>, now: Month, office_rules: Rules) -> List<Standing> {
+  // Each member has one standing, and it's their own.
+  claim if succeeds {
+    result.size == members.size and every at, member in members.values() {
+      result[at] == standing.assess(member, now, office_rules)
+    }
+  }
+
   members.map((_, member) => standing.assess(member, now, office_rules)) catch e {
     message = "the rule table has no required rule for member \"{e.id}\", now or later"
     fail Stopped { exit_code: bad_data, messages: [message] }

@@ -32,6 +32,17 @@ pub fn Table.spreadsheet(self) -> Text {
 }
 
 pub fn outlooks(standings: [Standing]) -> Table {
+  // Each outlook has one row, with the number of members who have it.
+  claim result.rows.size == Outlook.all.size + 1
+  claim every outlook: Outlook {
+    result.rows[Int(outlook)][0] == outlook.name
+      and result.rows[Int(outlook)][1] == "{standings.count(member => member.outlook == outlook)}"
+  }
+
+  // Those rows add up to the total below them, so nobody is left out or counted twice.
+  claim result.rows[..Outlook.all.size].sum(row => row[1].to_int() else 0) == standings.size
+  claim result.rows[Outlook.all.size][1] == "{standings.size}"
+
   var rows = List<List<Text>>()
   for outlook in Outlook.all {
     count = standings.count(member => member.outlook == outlook)
