@@ -46,6 +46,14 @@ const bad_data: u8 = 1
 const bad_request: u8 = 2
 const lost_output: u8 = 3
 
+// Nothing is printed until all three files have been accepted.
+claim before io.with_stdout(_) {
+  rules.parse returned _ and records.parse_members returned _ and records.add_periods returned _
+}
+
+claim before io.with_stdout(_) { sheet.each_row never failed }
+claim never uses Stdout except [io.with_stdout, cli.read, cli.report]
+
 fn load<T: Owned>(name: Str, path: Path, parse: fn(Str) -> T fails sheet.Refused) -> T {
   contents = io.read(path) catch e {
     fail Stopped { exit_code: bad_request, messages: ["{name}: {e.reason}"] }

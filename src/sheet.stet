@@ -55,6 +55,10 @@ pub fn Row.first_and_last(self) -> (Month, Month) {
 // Passes `handle` each row that isn't blank. It goes on after a bad row, so that one run finds them
 // all. The file may have other columns too, and in any order.
 pub fn each_row(text: Str, columns: [Str], handle: fn(Row) fails Mistake) {
+  // A file is accepted only if it was read to its end, with no bad row.
+  claim if succeeds { last Source.next returned false }
+  claim if succeeds { Source.next never failed and pass_on never failed }
+
   var source = Source.new(text)
   names = read_header(edit source, columns) catch mistake {
     fail Refused { problems: [source.problem(mistake)] }
@@ -64,16 +68,18 @@ pub fn each_row(text: Str, columns: [Str], handle: fn(Row) fails Mistake) {
   loop {
     {
       if not source.next() { break }
-
-      cells = source.reader.row
-      if cells.size != names.size { fail bad_csv(:wrong_cell_count) }
-      if not cells.all(cell => cell.is_blank()) { handle(Row { names, cells }) }
+      pass_on(Row { names, cells: source.reader.row }, handle)
     } catch mistake {
       problems.push(source.problem(mistake))
     }
   }
 
   if not problems.is_empty() { fail Refused { problems } }
+}
+
+fn pass_on(row: Row, handle: fn(Row) fails Mistake) {
+  if row.cells.size != row.names.size { fail bad_csv(:wrong_cell_count) }
+  if not row.cells.all(cell => cell.is_blank()) { handle(row) }
 }
 
 fn read_header(edit source: Source, columns: [Str]) -> List<Text> {
