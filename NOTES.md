@@ -19,7 +19,7 @@ SPEC.md is a brief, so these were decided without the office.
 ## Other rules
 - A month earns nothing until it's over. The report's own month is a month ahead, even if it's prepaid or inside a period with no end.
 - A deadline is a month's last day, and payment on that day is in time. Weekends and holidays don't move it.
-- An age is reached on the day before the birthday, and a month is judged by the age at its end.
+- An age is reached on the day before the birthday, and a month is judged by the age at its end. No rule covers a month that ended before the member was born.
 - Where records overlap, eligibility and the share of the amount may come from different ones.
 - Paying for a compulsory or voluntary month is taken to make it count toward eligibility.
 - Months ahead exist only where the table has a `compulsory` or `voluntary` row, so the current rows should have an empty `to`.

@@ -7,9 +7,6 @@ pub const last_month = 9999 * 12 + 11
 // A month, counted from January of the year 0, so that ranges of months are ranges of numbers.
 pub type Month = Int where 0 <= it <= last_month
 
-// The month in which a member's age is counted from. It may be the one before they were born.
-pub type AgeStart = Int where -1 <= it <= last_month
-
 pub fn month_of(date: time.Date) -> Month { date.year * 12 + date.month - 1 }
 
 // Reads a month that's written as 2027-01.
@@ -24,17 +21,21 @@ pub fn last_day_text(month: Int) -> Text {
   "{month_text(month)}-{time.days_in_month(month / 12, month % 12 + 1)}"
 }
 
-// In Japanese law an age is reached on the day before the birthday, so someone who was born on the
-// 1st reaches it in the month before.
-pub fn age_start(born: time.Date) -> AgeStart {
+// Returns the month that ages are counted from. In Japanese law an age is reached on the day before
+// the birthday, so someone who was born on the 1st reaches it in the month before.
+pub fn age_start(born: time.Date) -> Int {
   if born.day == 1 { month_of(born) - 1 } else { month_of(born) }
 }
 
 // Returns the age that has been reached by the end of the month, which is negative before birth.
-pub fn age_in(month: Month, start: AgeStart) -> Int {
-  claim start + result * 12 <= month < start + (result + 1) * 12
+pub fn age_in(month: Month, born: time.Date) -> Int {
+  claim if month < month_of(born) {
+    result < 0
+  } else {
+    age_start(born) + result * 12 <= month < age_start(born) + (result + 1) * 12
+  }
 
-  (month - start).floor_div(12)
+  if month < month_of(born) { -1 } else { (month - age_start(born)) / 12 }
 }
 
 // Japan is nine hours ahead of UTC all year.
@@ -44,9 +45,9 @@ pub fn date_in_japan(now: Moment) -> time.Date { time.date(now + 9h) }
 // come by the day after it ends.
 pub proof fn age_counts_birthdays(born: time.Date, month: Month, day_after: time.Date) {
   require day_after.day == 1 and month_of(day_after) == month + 1
+  require born < day_after
 
   spec has_had_birthday =
     born.month < day_after.month or (born.month == day_after.month and born.day <= day_after.day)
-  claim age_in(month, age_start(born))
-    == day_after.year - born.year - if has_had_birthday { 0 } else { 1 }
+  claim age_in(month, born) == day_after.year - born.year - if has_had_birthday { 0 } else { 1 }
 }

@@ -15,11 +15,12 @@ test "a month's last day follows leap years" {
 }
 
 test "an age is reached on the day before the birthday" {
-  expect age_in(month("2020-03"), age_start(date("2000-04-01"))) == 20
-  expect age_in(month("2020-03"), age_start(date("2000-04-02"))) == 19
-  expect age_in(month("2020-04"), age_start(date("2000-04-30"))) == 20
-  expect age_in(month("2021-02"), age_start(date("2000-02-29"))) == 21
-  expect age_in(month("2000-03"), age_start(date("2000-04-02"))) == -1
+  expect age_in(month("2020-03"), date("2000-04-01")) == 20
+  expect age_in(month("2020-03"), date("2000-04-02")) == 19
+  expect age_in(month("2020-04"), date("2000-04-30")) == 20
+  expect age_in(month("2021-02"), date("2000-02-29")) == 21
+  expect age_in(month("2000-03"), date("2000-04-02")) == -1
+  expect age_in(month("2000-03"), date("2000-04-01")) == -1
 }
 
 test "a day in Japan ends at 15:00 UTC" {

@@ -1,6 +1,7 @@
 // Classifies every month of a member's life that could count.
 
-import ./calendar { AgeStart, Month }
+import time
+import ./calendar { Month }
 import ./records { Member }
 import ./rules { Rules }
 import ./verdict { Verdict }
@@ -9,13 +10,13 @@ import ./verdict { Verdict }
 pub data History { first: Month, verdicts: List<Verdict> }
 
 pub fn of(member: Member, now: Month, office_rules: Rules) -> History {
-  spec months = span(calendar.age_start(member.born), now, office_rules)
+  spec months = span(member.born, now, office_rules)
   claim result.first == months.0 and result.verdicts.size == max(months.1 - months.0, 0)
   claim every at in 0..result.verdicts.size {
     result.verdicts[at] == verdict.judge(member, result.first + at, now, office_rules)
   }
 
-  (first, end) = span(calendar.age_start(member.born), now, office_rules)
+  (first, end) = span(member.born, now, office_rules)
   var verdicts = List<Verdict>()
   for month in first..end {
     verdicts.push(verdict.judge(member, month, now, office_rules))
@@ -26,16 +27,14 @@ pub fn of(member: Member, now: Month, office_rules: Rules) -> History {
 
 // Returns the first month of a history, and the one after its last. It runs from birth to the last
 // month that is over or could be paid for, whichever is later.
-fn span(start: AgeStart, now: Month, office_rules: Rules) -> (Month, Int) {
-  claim result.0 == max(start, 0) and now <= result.1 <= calendar.last_month + 1
-  claim every rule in office_rules.contributions.rules { rule.scope.months_for(start).1 < result.1 }
+fn span(born: time.Date, now: Month, office_rules: Rules) -> (Month, Int) {
+  claim result.0 == calendar.month_of(born) and now <= result.1 <= calendar.last_month + 1
+  claim every rule in office_rules.contributions.rules { rule.scope.months_for(born).1 < result.1 }
 
   var end: Int = now
-  for rule in office_rules.contributions.rules {
-    end = max(end, rule.scope.months_for(start).1 + 1)
-  }
+  for rule in office_rules.contributions.rules { end = max(end, rule.scope.months_for(born).1 + 1) }
 
-  (max(start, 0), end)
+  (calendar.month_of(born), end)
 }
 
 // A month that a history leaves out earns nothing, and can't be paid for.

@@ -1,6 +1,7 @@
 // The dated rules on one subject, of which at most one is in force for any month and age.
 
-import ./calendar { AgeStart, Month }
+import time
+import ./calendar { Month }
 
 // A rule with no upper age has this one, which nobody can pass within the calendar.
 pub const oldest = 10_000
@@ -17,12 +18,14 @@ pub fn Scope.covers(self, month: Int, age: Int) -> Bool {
 
 // Returns the first and last month in which the scope covers one member. If it never does, the
 // first is after the last.
-pub fn Scope.months_for(self, start: AgeStart) -> (Int, Int) {
+pub fn Scope.months_for(self, born: time.Date) -> (Int, Int) {
   claim every month: Month {
-    @covers(month, calendar.age_in(month, start)) == (result.0 <= month <= result.1)
+    @covers(month, calendar.age_in(month, born)) == (result.0 <= month <= result.1)
   }
 
-  (max(@first, start + @min_age * 12), min(@last, start + @max_age * 12 + 11))
+  start = calendar.age_start(born)
+  old_enough = max(calendar.month_of(born), start + @min_age * 12)
+  (max(@first, old_enough), min(@last, start + @max_age * 12 + 11))
 }
 
 fn Scope.overlaps(self, other: Scope) -> Bool {

@@ -143,14 +143,13 @@ fn required_of(member: Member, now: Month, office_rules: Rules) -> MonthCount? {
     }
   }
 
-  start = calendar.age_start(member.born)
   claim_months = office_rules.required_months.rules.filter_map(rule => {
-    (first, last) = rule.scope.months_for(start)
+    (first, last) = rule.scope.months_for(member.born)
     if max(first, now) <= last { Month.of(max(first, now)) } else { none }
   })
 
   month = try claim_months.min()
-  office_rules.required_months.in_force(month, calendar.age_in(month, start))
+  office_rules.required_months.in_force(month, calendar.age_in(month, member.born))
 }
 
 fn add_up(months: [Verdict]) -> Totals {
@@ -226,10 +225,7 @@ pub fn Standing.spare(self) -> Int { @totals.within_reach() - @required }
 
 // What the member would need, if they claimed their pension in that month.
 spec fn requirement_in(month: Month, member: Member, office_rules: Rules) -> MonthCount? {
-  office_rules.required_months.in_force(
-    month,
-    calendar.age_in(month, calendar.age_start(member.born)),
-  )
+  office_rules.required_months.in_force(month, calendar.age_in(month, member.born))
 }
 
 spec fn is_first_requirement(
@@ -309,6 +305,22 @@ pub proof fn totals_rest_on_confirmed_periods(
       == history.of(b, now, office_rules).verdicts.filter_map(month => month.open_deadline()) by {
     same_deadlines(life.verdicts, history.of(b, now, office_rules).verdicts)
   }
+
+  same_counts(life.verdicts, history.of(b, now, office_rules).verdicts)
+}
+
+proof fn same_counts(a: [Verdict], b: [Verdict]) {
+  require a.size == b.size
+  require every at in 0..a.size {
+    a[at].earned.confirmed == b[at].earned.confirmed and a[at].payment == b[at].payment
+  }
+
+  spec of_a = add_up(a)
+  spec of_b = add_up(b)
+  claim of_a.confirmed == of_b.confirmed and of_a.amount == of_b.amount
+  claim of_a.repairable == of_b.repairable and of_a.lapsed == of_b.lapsed
+  claim of_a.compulsory_ahead == of_b.compulsory_ahead
+  claim of_a.voluntary_ahead == of_b.voluntary_ahead
 }
 
 proof fn same_deadlines(a: [Verdict], b: [Verdict]) {

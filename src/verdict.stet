@@ -34,7 +34,7 @@ pub fn Verdict.open_deadline(self) -> Int? {
 // `now` is the month of the report. It isn't over, so like the months after it, it earns nothing
 // yet.
 pub fn judge(member: Member, month: Month, now: Month, office_rules: Rules) -> Verdict {
-  spec age_then = calendar.age_in(month, calendar.age_start(member.born))
+  spec age_then = calendar.age_in(month, member.born)
   spec rule_then = office_rules.contributions.in_force(month, age_then)
   spec is_gap = month < now and not result.earned.confirmed.is_qualifying
 
@@ -66,10 +66,13 @@ pub fn judge(member: Member, month: Month, now: Month, office_rules: Rules) -> V
   claim if result.earned.confirmed.is_qualifying { result.earned.if_verified.is_qualifying }
   claim result.earned.confirmed.share <= result.earned.if_verified.share
 
+  // Nobody owes for a month that ended before they were born.
+  claim if month < calendar.month_of(member.born) { result.payment is :not_due }
+
   // No month is both earned and still to be paid for.
   claim if result.earned.confirmed.is_qualifying { result.payment is :not_due }
 
-  age = calendar.age_in(month, calendar.age_start(member.born))
+  age = calendar.age_in(month, member.born)
   earned = if month < now { earned_in(member.periods, month, age) } else { Earned {} }
   contribution = office_rules.contributions.in_force(month, age)
 
