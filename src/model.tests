@@ -1,19 +1,47 @@
-// A slow, plain version of the example table, which shares no code with the program. It reckons
-// ages and deadlines in days, where the program counts months.
+// A slow, plain version of README.md and NOTES.md, for any rule table, which shares no code with
+// the program. It reckons ages and deadlines in days, where the program counts months.
 
 import time
 
 pub type Kind = employment | self_paid | dependent | full_exemption | student_deferral | unpaid
 
-pub data Record { kind: Kind, from: time.YearMonth, to: time.YearMonth, is_confirmed: Bool }
+// Shares and amounts are in 24ths of a month, which hold both thirds and eighths.
+pub const full_share = 24
 
-// The amounts are in sixths of a month.
+pub data Worth { qualifies: Bool, share: Int }
+
+pub type Says = required(months: Int) | compulsory(window: Int) | voluntary | earns(Kind, Worth)
+
+pub data Rule {
+  says: Says,
+  from: time.YearMonth,
+  to: time.YearMonth?,
+  min_age: Int?,
+  max_age: Int?,
+}
+
+pub data Record { kind: Kind, from: time.YearMonth, to: time.YearMonth?, is_confirmed: Bool }
+
+pub data Person { id: Text, born: time.Date, records: List<Record> }
+
+// What is true of one month of one life. Only a gap has a `deadline`, which may have passed.
+pub data Facts {
+  month: time.YearMonth,
+  sure: Worth,
+  hoped: Worth,
+  lacks_rule: Bool,
+  deadline: time.Date?,
+  must_pay: Bool,
+  may_pay: Bool,
+}
+
 pub data Expected {
   confirmed: Int = 0,
   amount: Int = 0,
   unverified: Int = 0,
   unverified_amount: Int = 0,
   lapsed: Int = 0,
+  lacking_rule: Int = 0,
   deadlines: List<time.Date> = [],
   if_paying_on: Int = 0,
   if_back_paying: Int = 0,
@@ -39,57 +67,115 @@ fn age_at_end(month: time.YearMonth, born: time.Date) -> Int {
   next.year - born.year - if (next.month, next.day) < (born.month, born.day) { 1 } else { 0 }
 }
 
-// Returns the month's share, or none if it doesn't count toward eligibility.
-fn sixths(kind: Kind, month: time.YearMonth, age: Int) -> Int? {
-  when = month.year * 100 + month.month
-  if when < 1961_04 or age >= 70 { return none }
-  if kind is :employment {
-    return if 20 <= age < 60 { 6 } else { 0 }
+fn said_of(month: time.YearMonth, born: time.Date, rules: [Rule]) -> List<Says> {
+  age = age_at_end(month, born)
+  rules
+    .filter(rule => rule.from <= month <= (rule.to else month))
+    .filter(rule => (rule.min_age else age) <= age <= (rule.max_age else age))
+    .map(rule => rule.says)
+}
+
+// The months from birth until today, and every date and age that the table names, are past.
+fn lifetime(born: time.Date, rules: [Rule], today: time.Date) -> List<time.YearMonth> {
+  var last = today.year_month()
+  for rule in rules {
+    outgrown = later(born.year_month(), 12 * ((rule.max_age else rule.min_age else 0) + 1))
+    for month in [rule.from, outgrown] {
+      if month > last { last = month }
+    }
   }
 
-  if age < 20 or (age >= 60 and kind is not :self_paid) { return none }
+  born.year_month().through(last)
+}
 
-  match kind {
-    :employment | :self_paid => 6
-    :dependent => if when >= 1986_04 { 6 } else { 0 }
-    :full_exemption => if when >= 2009_04 { 3 } else { 2 }
-    :student_deferral => if when >= 2000_04 { 0 } else { none }
-    :unpaid => none
+fn worth_of(record: Record, said: [Says]) -> Worth? {
+  for says in said {
+    if says is :earns(kind, worth) and kind == record.kind { return worth }
+  }
+
+  none
+}
+
+fn best_of(records: [Record], said: [Says]) -> Worth {
+  worths = records.filter_map(record => worth_of(record, said))
+  Worth {
+    qualifies: worths.any(worth => worth.qualifies),
+    share: worths.map(worth => worth.share).max() else 0,
   }
 }
 
-pub fn expected(born: time.Date, records: [Record], today: time.Date) -> Expected {
-  var sums = Expected {}
-  for month in born.year_month().through(later(born.year_month(), 71 * 12)) {
-    age = age_at_end(month, born)
+pub fn life_of(person: Person, rules: [Rule], today: time.Date) -> List<Facts> {
+  lifetime(person.born, rules, today).map(month => {
+    said = said_of(month, person.born, rules)
     is_over = month.last_day() < today
-    covering = records.filter(record => is_over and record.from <= month <= record.to)
-    hoped = covering.filter_map(record => sixths(record.kind, month, age)).max()
-    sure = covering
-      .filter(record => record.is_confirmed)
-      .filter_map(record => sixths(record.kind, month, age))
-      .max()
+    covering =
+      person.records.filter(record => is_over and record.from <= month <= (record.to else month))
+    sure = best_of(covering.filter(record => record.is_confirmed), said)
+    due = said
+      .filter_map(says => if says is :compulsory(window) {
+        later(month, window).last_day()
+      } else {
+        none
+      })
+      .first()
+    Facts {
+      month,
+      sure,
+      hoped: best_of(covering, said),
+      lacks_rule: covering.any(record => worth_of(record, said) is none),
+      deadline: if is_over and not sure.qualifies { due } else { none },
+      must_pay: not is_over and due is not none,
+      may_pay: not is_over and said.has(:voluntary),
+    }
+  })
+}
 
-    when = month.year * 100 + month.month
-    is_owed = sure is none and 20 <= age < 60 and when >= 1961_04
-    is_optional = (60 <= age < 65 and when >= 1986_04) or (65 <= age < 70 and when >= 1995_04)
-    deadline = later(month, 25).last_day()
-    if is_owed and is_over {
+pub fn expected(person: Person, rules: [Rule], today: time.Date) -> Expected {
+  var sums = Expected {}
+  for facts in life_of(person, rules, today) {
+    if facts.deadline is some(deadline) {
       if today <= deadline { sums.deadlines.push(deadline) } else { sums.lapsed += 1 }
     }
 
-    paying_on = sure is not none or (is_owed and not is_over)
-    back_paying = paying_on or (is_owed and today <= deadline)
-    volunteering = back_paying or (is_optional and not is_over)
-    sums.confirmed += Int(sure is not none)
-    sums.amount += sure else 0
-    sums.unverified += Int(sure is none and hoped is not none)
-    sums.unverified_amount += (hoped else 0) - (sure else 0)
+    paying_on = facts.sure.qualifies or facts.must_pay
+    back_paying = paying_on or (facts.deadline is some(deadline) and today <= deadline)
+    volunteering = back_paying or facts.may_pay
+    sums.confirmed += Int(facts.sure.qualifies)
+    sums.amount += facts.sure.share
+    sums.unverified += Int(facts.hoped.qualifies and not facts.sure.qualifies)
+    sums.unverified_amount += facts.hoped.share - facts.sure.share
+    sums.lacking_rule += Int(facts.lacks_rule)
     sums.if_paying_on += Int(paying_on)
     sums.if_back_paying += Int(back_paying)
     sums.if_volunteering += Int(volunteering)
-    sums.if_all_verified += Int(volunteering or hoped is not none)
+    sums.if_all_verified += Int(volunteering or facts.hoped.qualifies)
   }
 
   sums
+}
+
+fn row(says: Says, from: Str, to: Str, min_age: Int?, max_age: Int?) -> Rule {
+  first = time.YearMonth.parse(from) else panic("that's a month")
+  Rule { says, from: first, to: time.YearMonth.parse(to), min_age, max_age }
+}
+
+// The rows of example/rules.csv for payments, and for the kinds above.
+pub fn example_rules() -> List<Rule> {
+  full = Worth { qualifies: true, share: full_share }
+  no_share = Worth { ..full, share: 0 }
+  [
+    row(:compulsory(25), "1961-04", "", 20, 59),
+    row(:voluntary, "1986-04", "", 60, 64),
+    row(:voluntary, "1995-04", "", 65, 69),
+    row(:earns(:employment, no_share), "1961-04", "", none, 19),
+    row(:earns(:employment, full), "1961-04", "", 20, 59),
+    row(:earns(:employment, no_share), "1961-04", "", 60, 69),
+    row(:earns(:self_paid, full), "1961-04", "", 20, 69),
+    row(:earns(:dependent, no_share), "1961-04", "1986-03", 20, 59),
+    row(:earns(:dependent, full), "1986-04", "", 20, 59),
+    row(:earns(:full_exemption, Worth { ..full, share: 8 }), "1961-04", "2009-03", 20, 59),
+    row(:earns(:full_exemption, Worth { ..full, share: 12 }), "2009-04", "", 20, 59),
+    row(:earns(:student_deferral, no_share), "2000-04", "", 20, 59),
+    row(:earns(:unpaid, Worth { qualifies: false, share: 0 }), "1961-04", "", none, none),
+  ]
 }

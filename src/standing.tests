@@ -102,10 +102,12 @@ test "a member's totals and outlook agree with the model" (
   born =
     time.YearMonth { year: today.year - age, month: birth_month }.first_day().with_day(birth_day)
   history_records = drawn.map(period => period.record(born.year_month(), today.year_month()))
-  sums = model.expected(born, history_records, today)
+  person = model.Person { id: "1", born, records: history_records }
+  sums = model.expected(person, model.example_rules(), today)
 
   rows = history_records.map(record => {
-    "{record.kind},{record.from},{record.to},{if record.is_confirmed { "confirmed" } else { "unverified" }}"
+    to = record.to else panic("a drawn period has an end")
+    "{record.kind},{record.from},{to},{if record.is_confirmed { "confirmed" } else { "unverified" }}"
   })
 
   member = member_with("{born}", rows.map(row => row[..]))
@@ -126,8 +128,9 @@ test "a member's totals and outlook agree with the model" (
     expect found.spare() == sums.if_volunteering - required
     expect (totals.confirmed, totals.unverified) == (sums.confirmed, sums.unverified)
     expect (totals.amount, totals.unverified_amount)
-      == (sums.amount * whole / 6, sums.unverified_amount * whole / 6)
+      == (sums.amount * whole / model.full_share, sums.unverified_amount * whole / model.full_share)
     expect (totals.repairable, totals.lapsed) == (sums.deadlines.size, sums.lapsed)
+    expect totals.lacking_rule == sums.lacking_rule
     expect totals.next_deadline.map(last => calendar.last_day_text(last))
       == sums.deadlines.min().map(day => "{day}")
   }
