@@ -88,6 +88,14 @@ fn lifetime(born: time.Date, rules: [Rule], today: time.Date) -> List<time.YearM
   born.year_month().through(last)
 }
 
+// What the person would need in each month that isn't over, and in which they could claim.
+pub fn requirements_ahead(born: time.Date, rules: [Rule], today: time.Date) -> List<Int> {
+  lifetime(born, rules, today)
+    .filter(month => today <= month.last_day())
+    .flat_map(month => said_of(month, born, rules))
+    .filter_map(says => if says is :required(months) { months } else { none })
+}
+
 fn worth_of(record: Record, said: [Says]) -> Worth? {
   for says in said {
     if says is :earns(kind, worth) and kind == record.kind { return worth }

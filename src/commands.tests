@@ -1,0 +1,199 @@
+// These tests run the real main on made-up offices, and check what it prints against the model.
+import csv
+import server/scenarios { CommandResult, run_command }
+import ./main
+import ./model { Expected, Person }
+import ./offices { Office, cell }
+
+fn with_office(office: Office, scene: fn()) {
+  rules = office.rules_file()
+  members = office.members_file()
+  periods = office.periods_file()
+  files: [(Str, [u8])] = [("rules.csv", rules), ("members.csv", members), ("periods.csv", periods)]
+  scenarios.run(main.main, autostart: false, files: files, scene)
+}
+
+fn ask(office: Office, command: Str) -> CommandResult {
+  run_command(
+    "{command} --rules rules.csv --members members.csv --periods periods.csv --on {office.today}"
+  )
+}
+
+// Returns the rows below the header, each as its cells by column name.
+fn ask_for_table(office: Office, command: Str) -> List<Map<Text, Text>> {
+  answer = ask(office, "{command} --csv")
+  expect (answer.exit_code, answer.stderr) == (0, "")
+
+  rows = csv.rows(answer.stdout, ',')
+  rows[1..].map(
+    row => Map.of_pairs(List.filled_by(row.size, at => (rows[0][at], "{row[at].trim_prefix("'")}")))
+  )
+}
+
+// What the model says of one member.
+data Case { person: Person, required: Int, sums: Expected }
+
+fn Case.outlook(self) -> Str { @sums.outlook(@required) }
+fn Case.spare(self) -> Int { @sums.if_volunteering - @required }
+
+// Returns none if some member will never have a requirement.
+fn cases_of(office: Office) -> List<Case>? {
+  var cases = List<Case>()
+  for person in office.people {
+    required = try model.requirements_ahead(person.born, office.rules, office.today).first()
+    cases.push(Case { person, required, sums: model.expected(person, office.rules, office.today) })
+  }
+
+  cases
+}
+
+fn amount_cell(shares: Int) -> Text {
+  hundredths = shares * 100 / model.full_share
+  "{hundredths / 100}.{(hundredths % 100).zero_pad(2)}"
+}
+
+// A column means the same in every table that has it.
+fn Case.cell(self, column: Str) -> Text {
+  match column {
+    "member" => @person.id
+    "name" => offices.name_of(@person)
+    "outlook" => @outlook()
+    "required" => "{@required}"
+    "confirmed" => "{@sums.confirmed}"
+    "amount" => amount_cell(@sums.amount)
+    "unverified" => "{@sums.unverified}"
+    "unverified_amount" => amount_cell(@sums.unverified_amount)
+    "lapsed" => "{@sums.lapsed}"
+    "repairable" => "{@sums.deadlines.size}"
+    "deadline" => cell(@sums.deadlines.min())
+    "compulsory_ahead" => "{@sums.if_paying_on - @sums.confirmed}"
+    "voluntary_ahead" => "{@sums.if_volunteering - @sums.if_back_paying}"
+    "spare" => "{@spare()}"
+    "no_rule" => "{@sums.lacking_rule}"
+    else => panic("the model has no column {column}")
+  }
+}
+
+// Sorts are stable, so the last one decides first.
+fn to_contact(cases: [Case]) -> List<Case> {
+  cases
+    .filter(case => case.outlook().starts_with("needs_"))
+    .sorted_by(case => case.person.id)
+    .sorted_by(case => case.spare())
+    .sorted_by(case => case.cell("deadline"))
+    .sorted_by(case => case.sums.deadlines.is_empty())
+}
+
+fn check_members(office: Office, cases: [Case]) {
+  rows = ask_for_table(office, "members")
+  expect rows.size == cases.size
+  for at, row in rows {
+    for column, shown in row { expect (column, shown) == (column, cases[at].cell(column)) }
+  }
+}
+
+fn check_contacts(office: Office, listed: [Case]) {
+  rows = ask_for_table(office, "contacts")
+  expect rows.size == listed.size
+  for at, row in rows {
+    for column, shown in row {
+      wanted = if column == "rank" { "{at + 1}" } else { listed[at].cell(column) }
+      expect (column, shown) == (column, wanted)
+    }
+  }
+}
+
+// Returns the number that follows the label, if a line of the report begins with that.
+fn number_after(report: Str, label: Str) -> Int? {
+  line = try report.lines().first_where(line => line.starts_with(label))
+  (try line.trim_prefix(label).words().first()).to_int()
+}
+
+fn check_report(office: Office, cases: [Case]) {
+  report = ask(office, "report").stdout
+  expect report.starts_with("Outlook on {office.today}\n")
+  expect number_after(report, "total") == cases.size
+  for outlook in outlooks {
+    expect number_after(report, outlook) == cases.count(case => case.outlook() == outlook)
+  }
+
+  unverified =
+    number_after(report, "Members with unverified months, which aren't counted as confirmed:")
+  expect (unverified else 0)
+    == cases.count(case => case.sums.unverified + case.sums.unverified_amount > 0)
+
+  warned = number_after(report, "Warning: members with recorded months that no rule covers:")
+  expect (warned else 0) == cases.count(case => case.sums.lacking_rule > 0)
+
+  expect report.ends_with(
+    if to_contact(cases).is_empty() {
+      "\nThere is nobody to contact.\n"
+    } else {
+      "\nContact list\n{ask(office, "contacts").stdout}"
+    }
+  )
+}
+
+const outlooks: [Str] = [
+  "qualified", "on_track", "needs_back_payment", "needs_voluntary", "needs_verification",
+  "out_of_reach",
+]
+
+test "members, contacts and report agree with the model, under any table" (seed: Int)
+    with scenarios {
+  office = offices.made_from(seed)
+  with_office(office, () => {
+    if cases_of(office) is some(cases) {
+      check_members(office, cases)
+      check_contacts(office, to_contact(cases))
+      check_report(office, cases)
+    } else {
+      for command in ["members", "contacts", "report"] {
+        answer = ask(office, command)
+        expect (answer.exit_code, answer.stdout) == (1, "")
+        expect answer.stderr.starts_with("the rule table has no required rule")
+      }
+    }
+  })
+}
+
+// Names the hard cases that an office has.
+fn features(office: Office) -> List<Text> {
+  cases = cases_of(office) else return ["no requirement"]
+  var found = List<Text>()
+  for case in cases {
+    found.push(case.outlook())
+    ahead = model.requirements_ahead(case.person.born, office.rules, office.today)
+    if ahead.any(months => months < case.required) { found.push("requirement falls") }
+    if ahead.any(months => months > case.required) { found.push("requirement rises") }
+    if not case.sums.deadlines.is_sorted() { found.push("newer gap lapses first") }
+
+    life = model.life_of(case.person, office.rules, office.today)
+    if life.any(facts => facts.sure.share > 0 and not facts.sure.qualifies) {
+      found.push("amount alone")
+    }
+  }
+
+  for tied in to_contact(cases).chunks_by(case => case.cell("deadline")) {
+    spares = Set.of(tied.map(case => case.spare()))
+    if spares.size > 1 { found.push("spare breaks a tie") }
+    if spares.size < tied.size { found.push("id breaks a tie") }
+  }
+
+  found
+}
+
+test "each hard case is in at least one office in twenty" {
+  found = List.filled_by(200, seed => features(offices.made_from(seed)))
+  others: [Str] = [
+    "no requirement",
+    "requirement falls",
+    "requirement rises",
+    "newer gap lapses first",
+    "amount alone",
+    "spare breaks a tie",
+    "id breaks a tie",
+  ]
+  rare = (outlooks + others).filter(feature => found.count(office => office.has(feature)) < 10)
+  expect rare == []
+}
