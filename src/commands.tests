@@ -1,8 +1,9 @@
 // These tests run the real main on made-up offices, and check what it prints against the model.
 import csv
+import time
 import server/scenarios { CommandResult, run_command }
 import ./main
-import ./model { Expected, Person }
+import ./model { Expected, Facts, Person }
 import ./offices { Office, cell }
 
 fn with_office(office: Office, scene: fn()) {
@@ -19,8 +20,10 @@ fn ask(office: Office, command: Str) -> CommandResult {
   )
 }
 
-// Returns the rows below the header, each as its cells by column name.
-fn ask_for_table(office: Office, command: Str) -> List<Map<Text, Text>> {
+// A printed row's cells, by column name.
+type Row = Map<Text, Text>
+
+fn ask_for_table(office: Office, command: Str) -> List<Row> {
   answer = ask(office, "{command} --csv")
   expect (answer.exit_code, answer.stderr) == (0, "")
 
@@ -152,6 +155,123 @@ test "members, contacts and report agree with the model, under any table" (seed:
         answer = ask(office, command)
         expect (answer.exit_code, answer.stdout) == (1, "")
         expect answer.stderr.starts_with("the rule table has no required rule")
+      }
+    }
+  })
+}
+
+fn text_at(row: Row, column: Str) -> Text {
+  row.get(column) else panic("there's no column {column}")
+}
+
+fn number_at(row: Row, column: Str) -> Int {
+  text_at(row, column).to_int() else panic("{column} is a number")
+}
+
+fn month_at(row: Row, column: Str) -> time.YearMonth {
+  time.YearMonth.parse(text_at(row, column)) else panic("{column} is a month")
+}
+
+// Returns the row that `months` prints for each month, which have to follow on from birth.
+fn ask_for_months(office: Office, person: Person) -> List<Row> {
+  var by_month = List<Row>()
+  for row in ask_for_table(office, "months {person.id}") {
+    expect month_at(row, "from") == model.later(person.born.year_month(), by_month.size)
+    expect month_at(row, "from").through(month_at(row, "to")).size == number_at(row, "months")
+    by_month.grow_by(number_at(row, "months"), row)
+  }
+
+  by_month
+}
+
+// Reads a text such as "both 5/8".
+fn read_worth(text: Str) -> model.Worth {
+  (toward, share) = text.trim().cut(' ')
+  (above, below) = (share else "0").cut('/')
+  (some(numerator), some(denominator)) =
+    (above.to_int(), (below else "1").to_int()) else panic("a share is a fraction")
+  model.Worth {
+    qualifies: toward is "both" | "eligibility",
+    share: model.full_share * numerator / denominator,
+  }
+}
+
+// Adds up the printed months as a clerk would, and gives each total under its column in `members`.
+fn added_by_hand(months: [Row]) -> List<(Text, Text)> {
+  sure = months.map(row => read_worth("{text_at(row, "counts_toward")} {text_at(row, "share")}"))
+  hoped = List.filled_by(months.size, at => {
+    shown = text_at(months[at], "if_verified")
+    if shown.is_empty() { sure[at] } else { read_worth(shown) }
+  })
+
+  confirmed = sure.count(worth => worth.qualifies)
+  amount = sure.sum(worth => worth.share)
+  deadlines = months.map(row => text_at(row, "deadline")).filter(day => not day.is_empty())
+  var totals: List<(Text, Text)> = [
+    ("confirmed", "{confirmed}"),
+    ("amount", amount_cell(amount)),
+    ("unverified", "{hoped.count(worth => worth.qualifies) - confirmed}"),
+    ("unverified_amount", amount_cell(hoped.sum(worth => worth.share) - amount)),
+    ("deadline", deadlines.min() else ""),
+    ("no_rule", "{months.count(row => text_at(row, "warning") == "no_rule")}"),
+  ]
+  for payment in ["lapsed", "repairable", "compulsory_ahead", "voluntary_ahead"] {
+    totals.push((payment, "{months.count(row => text_at(row, "payment") == payment)}"))
+  }
+
+  totals
+}
+
+test "what months prints adds up to what members prints" (seed: Int) with scenarios {
+  var office = offices.made_from(seed)
+
+  // One member with no requirement would stop `members`, which the test above checks.
+  office.people = office.people.filter(
+    person => not model.requirements_ahead(person.born, office.rules, office.today).is_empty()
+  )
+  with_office(office, () => {
+    for at, totals in ask_for_table(office, "members") {
+      for (column, sum) in added_by_hand(ask_for_months(office, office.people[at])) {
+        expect (column, text_at(totals, column)) == (column, sum)
+      }
+    }
+  })
+}
+
+// Returns the cells under payment and deadline.
+fn payment_cells(facts: Facts, today: time.Date) -> (Text, Text) {
+  if facts.must_pay { return ("compulsory_ahead", "") }
+  if facts.may_pay { return ("voluntary_ahead", "") }
+
+  deadline = facts.deadline else return ("", "")
+  if deadline < today { ("lapsed", "") } else { ("repairable", "{deadline}") }
+}
+
+fn check_month(row: Row, facts: Facts, person: Person, today: time.Date) {
+  records = person.records
+    .filter(record => record.from <= facts.month <= (record.to else facts.month))
+    .map(record => "{record.kind}{if record.is_confirmed { "" } else { "?" }}")
+  expect text_at(row, "records") == Set.of(records).keys().sorted().join(" ")
+
+  hoped = offices.worth_cells(facts.hoped).join(" ")
+  expect offices.worth_cells(facts.sure) == [text_at(row, "counts_toward"), text_at(row, "share")]
+  expect text_at(row, "if_verified") == if facts.hoped == facts.sure { "" } else { hoped.trim() }
+  expect (text_at(row, "payment"), text_at(row, "deadline")) == payment_cells(facts, today)
+  expect text_at(row, "warning") == if facts.lacks_rule { "no_rule" } else { "" }
+}
+
+test "months agrees with the model on every month, under any table" (seed: Int) with scenarios {
+  office = offices.made_from(seed)
+  with_office(office, () => {
+    for person in office.people {
+      rows = ask_for_months(office, person)
+      life = model.life_of(person, office.rules, office.today)
+      expect rows.size <= life.size
+      for at, row in rows { check_month(row, life[at], person, office.today) }
+
+      // It may leave out only months that aren't over, and can't be paid for.
+      for facts in life[rows.size..] {
+        expect office.today <= facts.month.last_day() and not facts.must_pay and not facts.may_pay
       }
     }
   })
