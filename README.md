@@ -38,7 +38,7 @@ rank  deadline    member  name       outlook             required  confirmed  re
 
 Each needs the three files. `--on` is the date of the report, which is otherwise today in Japan. After `contacts`, `members` or `months`, `--csv` writes the table for a spreadsheet, with a `'` before any cell that it would run or change.
 
-The contact list has the three `needs_` outlooks. Members with no deadline come last, and among equals, those with the fewest months to spare come first.
+The contact list has the three `needs_` outlooks. Members with no deadline come last, and among equals, those with the fewest months to spare come first. If a recorded month has no rule, `report` warns of that, and so does `contacts`, on standard error.
 
 | Column | Means |
 |-|-|

@@ -2,6 +2,7 @@
 import csv
 import time
 import server/scenarios { CommandResult, run_command }
+import ./helpers
 import ./main
 import ./model { Expected, Facts, Person }
 import ./offices { Office, cell }
@@ -23,9 +24,9 @@ fn ask(office: Office, command: Str) -> CommandResult {
 // A printed row's cells, by column name.
 type Row = Map<Text, Text>
 
-fn ask_for_table(office: Office, command: Str) -> List<Row> {
+fn ask_for_table(office: Office, command: Str, warning: Str = "") -> List<Row> {
   answer = ask(office, "{command} --csv")
-  expect (answer.exit_code, answer.stderr) == (0, "")
+  expect (answer.exit_code, answer.stderr) == (0, warning)
 
   rows = csv.rows(answer.stdout, ',')
   rows[1..].map(
@@ -95,8 +96,11 @@ fn check_members(office: Office, cases: [Case]) {
   }
 }
 
-fn check_contacts(office: Office, listed: [Case]) {
-  rows = ask_for_table(office, "contacts")
+fn check_contacts(office: Office, cases: [Case]) {
+  lacking_rule = cases.count(case => case.sums.lacking_rule > 0)
+  warning = if lacking_rule > 0 { helpers.no_rule_warning(lacking_rule) } else { "" }
+  rows = ask_for_table(office, "contacts", warning)
+  listed = to_contact(cases)
   expect rows.size == listed.size
   for at, row in rows {
     for column, shown in row {
@@ -148,7 +152,7 @@ test "members, contacts and report agree with the model, under any table" (seed:
   with_office(office, () => {
     if cases_of(office) is some(cases) {
       check_members(office, cases)
-      check_contacts(office, to_contact(cases))
+      check_contacts(office, cases)
       check_report(office, cases)
     } else {
       for command in ["members", "contacts", "report"] {

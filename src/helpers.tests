@@ -30,3 +30,8 @@ pub fn member_with(born: Str, periods: [Str], id: Str = "1") -> Member {
   )
   members.get(id) else panic("the member was just read")
 }
+
+pub fn no_rule_warning(members: Int) -> Text {
+  "Warning: members with recorded months that no rule covers: {members}\n"
+    + "Those records earned nothing. The members command shows whose they are, under no_rule.\n"
+}

@@ -99,8 +99,13 @@ fn run(options: Options) {
   output = match options.command {
     :report => report.text(assess_all(members, now, office_rules), today)
     :members(layout) => layout.show(tables.members(assess_all(members, now, office_rules)))
-    :contacts(layout) =>
-      layout.show(tables.contact_list(contacts.ranked(assess_all(members, now, office_rules))))
+    :contacts(layout) => {
+      standings = assess_all(members, now, office_rules)
+
+      // A column wouldn't do, since a missing rule can be why a member isn't on the list.
+      if report.no_rule_warning(standings) is some(warning) { io.print_error(warning) }
+      layout.show(tables.contact_list(contacts.ranked(standings)))
+    }
     :months(id, layout) => {
       member = members.get(id)
         else fail Stopped { exit_code: bad_request, messages: ["there is no member \"{id}\""] }

@@ -102,6 +102,15 @@ test "report warns of months that no rule covers" with scenarios {
   })
 }
 
+test "contacts warns when a missing rule may have left someone off the list" with scenarios {
+  with_example(() => {
+    write_file("rules.csv", helpers.example_rules.replace("self_paid,1961-04", "self_paid,1985-01"))
+    answer = ask("contacts")
+    expect answer.exit_code == 0 and not answer.stdout.contains("1006")
+    expect answer.stderr == helpers.no_rule_warning(1)
+  })
+}
+
 test "an office with no members has nobody to contact" with scenarios {
   with_example(() => {
     write_file("members.csv", "member,name,born")

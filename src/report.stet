@@ -16,13 +16,7 @@ pub fn text(standings: [Standing], today: time.Date) -> Text {
     )
   }
 
-  lacking_rule = standings.count(member => member.totals.lacking_rule > 0)
-  if lacking_rule > 0 {
-    report.add("\nWarning: members with recorded months that no rule covers: {lacking_rule}\n")
-    report.add(
-      "Those records earned nothing. The members command shows whose they are, under no_rule.\n"
-    )
-  }
+  if no_rule_warning(standings) is some(warning) { report.add("\n{warning}\n") }
 
   ranked = contacts.ranked(standings)
   if ranked.is_empty() {
@@ -32,4 +26,14 @@ pub fn text(standings: [Standing], today: time.Date) -> Text {
   }
 
   report
+}
+
+pub fn no_rule_warning(standings: [Standing]) -> Text? {
+  lacking_rule = standings.count(member => member.totals.lacking_rule > 0)
+  if lacking_rule == 0 { return none }
+
+  """
+    Warning: members with recorded months that no rule covers: {lacking_rule}
+    Those records earned nothing. The members command shows whose they are, under no_rule.
+    """
 }
