@@ -91,6 +91,17 @@ test "without --on, the report is for today in Japan" with scenarios {
   })
 }
 
+test "without --on, a gap lapses at midnight in Japan" with scenarios {
+  with_example(() => {
+    midnight = helpers.date("2027-03-31").start_of_day() + 15h
+    scenarios.wait(midnight - 1m - Clock.now())
+    expect run_command("contacts {inputs}").stdout.contains("2027-03-31")
+    scenarios.wait(2m)
+    expect not run_command("contacts {inputs}").stdout.contains("2027-03-31")
+    expect run_command("report {inputs}") == ask("report", on: "2027-04-01")
+  })
+}
+
 test "report warns of months that no rule covers" with scenarios {
   with_example(() => {
     write_file(

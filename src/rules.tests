@@ -48,9 +48,31 @@ table Bad      | row: Str                         | message: Str {
   stray_months | "voluntary,2000-01,,60,64,,,25"  | `months must be empty in this rule, not "25"`
   no_months    | "required,2000-01,,,,,,"         | `months must be a number from 0 to 119999, not ""`
   endless      | "compulsory,2000-01,,20,,,,25"   | "max_age is empty"
+  lifelong     | "voluntary,2000-01,,60,,,,"      | "max_age is empty"
 }
 
 test "a rule that can't be understood in full is refused" {
   bad = each(Bad.all)
   expect problems(bad.row) == ["2: {bad.message}"]
+}
+
+test "each sort of rule refuses a value in each column that it doesn't use" {
+  (name, cells, column) = each(
+    ("required", "1,,120", "counts_toward"),
+    ("required", ",1,120", "share"),
+    ("compulsory", "1,,25", "counts_toward"),
+    ("compulsory", ",1,25", "share"),
+    ("voluntary", "1,,", "counts_toward"),
+    ("voluntary", ",1,", "share"),
+    ("job", "neither,1,", "share"),
+    ("job", "both,1,1", "months"),
+  )
+  expect problems("{name},2000-01,,20,59,{cells}")
+    == ["2: {column} must be empty in this rule, not \"1\""]
+}
+
+test "an empty age is no limit, even at the ends of the calendar" {
+  required = parse("{rules_header}required,0000-01,,,,,,120").required_months
+  judged = each(0, calendar.last_month)
+  expect required.in_force(judged, calendar.age_in(judged, helpers.date("0000-01-01"))) == 120
 }

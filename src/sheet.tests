@@ -49,6 +49,10 @@ test "a quote that's left open hides no later row" {
     == ["2: {csv.ErrorKind.unclosed_quote.message()}", "4: to is before from"]
 }
 
+test "a row may be of any length" {
+  expect spans("from,to,note\n0000-01,0000-02,{"x".repeat(2_000_000)}") == [(0, 1)]
+}
+
 type Fate = handled | skipped | named
 
 table Sample   | fate: Fate | cells: Str {
