@@ -3,10 +3,11 @@
 ## Open questions
 SPEC.md is a brief, so these were decided without the office.
 
-1. **Who is "falling short"?** Someone who won't reach the months required for eligibility just by paying the compulsory months ahead. A member who is on track or has qualified is left off the contact list even with a gap, though the table of all members shows their deadline. Should they be contacted too?
-2. **Is a month with only an unverified record a gap?** Yes, until the record is confirmed, so that waiting for a check can't hide a deadline. The member may turn out to owe nothing for it.
-3. **Is topping up an exempt month (追納) a repair?** No. That month already counts toward eligibility, so its ten-year deadline isn't shown.
-4. **What about a recorded month that no rule covers?** That record earns nothing for the month, and the run goes on and says so. Should it stop instead?
+1. **Should a change of requirement count, if it comes after a member can first claim?** It doesn't until it takes effect, and that can keep someone off the contact list. Under the example table, a 65-year-old with 108 months is `out_of_reach` in 2017-07, against 300, though 12 voluntary months would meet the 120 that applies from 2017-08. Likewise, months paid after a rise are counted against the old, lower number.
+2. **Who is "falling short"?** Someone who won't reach the months required for eligibility just by paying the compulsory months ahead. A member who is on track or has qualified is left off the contact list even with a gap, though the table of all members shows their deadline. Should they be contacted too?
+3. **Is a month with only an unverified record a gap?** Yes, until the record is confirmed, so that waiting for a check can't hide a deadline. The member may turn out to owe nothing for it.
+4. **Is topping up an exempt month (追納) a repair?** No. That month already counts toward eligibility, so its ten-year deadline isn't shown.
+5. **What about a recorded month that no rule covers?** That record earns nothing for the month, and the run goes on and says so. Should it stop instead?
 
 ## What must always hold
 1. A calendar month counts at most once, whatever records overlap it.
@@ -23,7 +24,7 @@ SPEC.md is a brief, so these were decided without the office.
 - Where records overlap, eligibility and the share of the amount may come from different ones.
 - Paying for a compulsory or voluntary month is taken to make it count toward eligibility.
 - Months ahead exist only where the table has a `compulsory` or `voluntary` row, so the current rows should have an empty `to`.
-- A member's requirement is the one in force in the first month, from the report's on, in which a `required` row covers their age. If there's none, the run stops with 1.
+- A member's requirement is the one in force in the first month, from the report's on, in which a `required` row covers their age. If there's none, the run stops with 1, except for `months`, which needs none.
 - The amount is in months, rounded down to two places when shown. It isn't capped at a full pension, or turned into yen.
 - A period is refused if it begins before its member's month of birth, or names a member or a kind that isn't listed. So is a rule with a value in a column that it doesn't use.
 - A bad row is named once, by the line that it starts on, and later rows aren't compared with it. If a file has a bad header or isn't UTF-8, that alone is reported.

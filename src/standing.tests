@@ -64,6 +64,13 @@ test "the requirement is the one in force at pension age, or now for someone old
   expect standing_of("1940-01-02", [], now: "2017-08").required == 120
 }
 
+// This is the first open question in NOTES.md.
+test "a lower requirement isn't foreseen for someone who could already claim" {
+  nine_years: [Str] = ["self_paid,1990-01,1998-12,confirmed"]
+  expect standing_of("1952-01-10", nine_years, now: "2017-07").outlook == :out_of_reach
+  expect standing_of("1952-01-10", nine_years, now: "2017-08").outlook == :needs_voluntary
+}
+
 test "a member with no requirement isn't guessed at" {
   office_rules = rules.parse("{helpers.rules_header}required,1961-04,2026-12,65,,,,120")
   expect assess(member_with("1950-04-02", []), month("2027-01"), office_rules) fails NoRequirement {
