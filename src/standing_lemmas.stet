@@ -26,6 +26,7 @@ pub proof fn totals_rest_on_confirmed_periods(
         == history.of(b, now, office_rules).verdicts[at].earned.confirmed
       and life.verdicts[at].payment == history.of(b, now, office_rules).verdicts[at].payment
   } by {
+    // The totals agree because each month does.
     verdict.only_confirmed_periods_matter(a, b, life.first + at, now, office_rules)
   }
 
@@ -81,7 +82,6 @@ pub proof fn verifying_adds_the_unverified_totals(
     verdict.verifying_gives_what_was_shown(member, verified, life.first + at, now, office_rules)
   }
 
-  prove life.verdicts.all(month => is_kept_if_verified(month))
   same_credits(life.verdicts, verified_life.verdicts)
 }
 
