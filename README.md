@@ -70,10 +70,20 @@ All are UTF-8 CSV with a header, as in [example/](example/). Other columns are i
 
 ## What's proved, and what's tested
 Proved, for any rules and periods once they've been read:
-- A month that is over counts at most once toward eligibility, and its share of the amount is the largest that one period gives it, under the rule for that month and age.
-- A gap is repairable exactly while the window of its own month's rule is open. A member's deadline is the nearest of those, and is never in a month that's over.
-- Adding unverified periods, or repeating or reordering periods, changes no confirmed total, no count of repairable gaps and no deadline.
-- A member is qualified exactly when the confirmed months meet their requirement, otherwise on track exactly when the compulsory months ahead make up the rest, and out of reach exactly when all the months that could count are too few.
-- The contact list holds each of the other members once, and no deadline on it comes after a later one.
+- A month that is over counts at most once toward eligibility, and its share of the amount is the largest that one period gives it, under the rule for that month and age. The age is the number of birthdays that have come by the day after the month ends, and no month before birth is a gap.
+- A gap is repairable exactly while the window of its own month's rule is open, and has lapsed after that. A member's deadline is the nearest of their repairable gaps', and is never in a month that's over.
+- `confirmed`, `amount`, `repairable`, `lapsed`, `no_rule` and the months ahead each add up just the months that were judged so, and `spare` counts no month twice.
+- Adding unverified periods, or repeating or reordering periods, changes no confirmed total, no count of gaps or of months ahead, and no deadline. `unverified` and `unverified_amount` are exactly what confirming every period would add.
+- A member's requirement is the one in force in the first month, from the report's on, in which one covers their age. They have none only if there's no such month. [NOTES.md](NOTES.md) asks whether that's the right rule.
+- A member has the first outlook, from `qualified` down to `needs_verification`, whose months meet that requirement, and is `out_of_reach` exactly when none does. Anyone who `needs_back_payment` has a deadline.
+- The totals by outlook count each member once, under their own outlook, and add up to the total below them.
+- The contact list holds each member with a `needs_` outlook once, and nobody else. It's in order of deadline, then of months to spare, then of id.
 
-Only tested: reading the files and dates, the month in which an age is reached, which requirement applies, the choice among the three `needs_` outlooks, the other totals, the order among equal deadlines, and all that's printed. Members' totals and outlooks are also compared with an independent model of the example table, on generated histories.
+It's also proved that no report or table is printed until all three files have been read, nor if a row in one was found to be bad.
+
+The proofs don't rule out a panic, and these are only tested:
+- Turning the files' text into rules, members and periods, which includes finding and naming the bad rows.
+- Today's date in Japan, and the last day of a deadline's month.
+- That each command passes on the right date and members, and prints the right cells, warnings and exit code.
+
+To test what's printed, all four commands are run on made-up offices and compared with an independent model. Their tables have windows and requirements that change, and kinds that count in each of the four ways. What `months` prints is also added up, and compared with what `members` prints. Those members' lives last a few years, so full-length histories are compared with the model separately, under the example table.
