@@ -64,11 +64,31 @@ test "the requirement is the one in force at pension age, or now for someone old
   expect standing_of("1940-01-02", [], now: "2017-08").required == 120
 }
 
-// This is the first open question in NOTES.md.
-test "a lower requirement isn't foreseen for someone who could already claim" {
+test "a member who can only meet a later, lower requirement isn't given up on" {
   nine_years: [Str] = ["self_paid,1990-01,1998-12,confirmed"]
-  expect standing_of("1952-01-10", nine_years, now: "2017-07").outlook == :out_of_reach
+  expect standing_of("1952-01-10", nine_years, now: "2017-07").outlook == :needs_voluntary
   expect standing_of("1952-01-10", nine_years, now: "2017-08").outlook == :needs_voluntary
+
+  // This member turns 65 in the last month that requires 300.
+  found = standing_of("1952-07-31", ["self_paid,1990-01,1995-12,confirmed"], now: "2010-01")
+  expect (found.outlook, found.required) == (:needs_back_payment, 120)
+}
+
+// The member is 60, with 108 months, 25 gaps to pay for, and 54 compulsory months ahead.
+fn standing_under(required_rows: Str) -> Standing {
+  office_rules =
+    rules.parse("{helpers.rules_header}compulsory,1961-04,,20,64,,,25\n{required_rows}")
+  member = member_with("1966-07-10", ["self_paid,1990-01,1998-12,confirmed"])
+  assess(member, month("2027-01"), office_rules)
+}
+
+test "a month that's earned after a requirement has risen doesn't count toward the old one" {
+  // The 120th month is 2027-12, which isn't earned until it's over.
+  late = standing_under("required,1961-04,2027-12,60,,,,120\nrequired,2028-01,,60,,,,180")
+  expect (late.outlook, late.required) == (:needs_back_payment, 120)
+
+  in_time = standing_under("required,1961-04,2028-01,60,,,,120\nrequired,2028-02,,60,,,,180")
+  expect (in_time.outlook, in_time.required) == (:on_track, 120)
 }
 
 test "a member with no requirement isn't guessed at" {
