@@ -3,7 +3,7 @@
 part standing_lemmas
 
 import ./calendar { Month }
-import ./history
+import ./history { History }
 import ./records { Member }
 import ./rules { MonthCount, Rules }
 import ./verdict { Verdict }
@@ -39,7 +39,27 @@ pub data Standing { id: Text, name: Text, required: MonthCount, totals: Totals, 
 pub data NoRequirement { id: Text }
 
 pub fn assess(member: Member, now: Month, office_rules: Rules) -> Standing {
-  spec months = history.of(member, now, office_rules).verdicts
+  spec whole_life = history.of(member, now, office_rules)
+  spec months = whole_life.verdicts
+
+  // Nobody is given up on who could have enough to claim in some month to come.
+  claim if succeeds and result.outlook is :out_of_reach {
+    every claimed: Month {
+      if claimed >= now and requirement_in(claimed, member, office_rules) is some(needed) {
+        over_by(whole_life, claimed).count(month => could_count(month)) < needed
+      }
+    }
+  }
+
+  // Anyone else who does what their outlook asks has enough, in a month when that's required.
+  claim if succeeds and result.outlook is not :out_of_reach {
+    any claimed: Month {
+      claimed >= now
+        and requirement_in(claimed, member, office_rules) == result.required
+        and over_by(whole_life, claimed).count(month => counts_under(result.outlook, month))
+          >= result.required
+    }
+  }
 
   // The requirement is the first that will apply to the member, from this month on. Only a member
   // to whom none ever will is refused.
@@ -242,6 +262,22 @@ spec fn is_first_requirement(
       and every month: Month {
         if now <= month < first { requirement_in(month, member, office_rules) is none }
       }
+  }
+}
+
+// The months that can have been earned by the time that a pension is claimed.
+spec fn over_by(life: History, claimed: Month) -> [Verdict] {
+  life.verdicts[..(claimed - life.first).clamp(0, life.verdicts.size)]
+}
+
+// Whether the month counts for someone who does just what the outlook asks.
+spec fn counts_under(outlook: Outlook, month: Verdict) -> Bool {
+  match outlook {
+    :qualified => month.earned.confirmed.is_qualifying
+    :on_track => counts_by_paying_on(month)
+    :needs_back_payment => counts_by_back_paying(month)
+    :needs_voluntary => counts_by_paying_all(month)
+    :needs_verification | :out_of_reach => could_count(month)
   }
 }
 
