@@ -3,7 +3,7 @@
 ## Open questions
 SPEC.md is a brief, so these were decided without the office.
 
-1. **Should a change of requirement count, if it comes after a member can first claim?** It doesn't until it takes effect, and that can keep someone off the contact list. Under the example table, a 65-year-old with 108 months is `out_of_reach` in 2017-07, against 300, though 12 voluntary months would meet the 120 that applies from 2017-08. Likewise, months paid after a rise are counted against the old, lower number.
+1. **When the requirement changes, which one is a member held to?** The first that they can still meet. So someone who could reach 300 months at 65 is contacted, though waiting for a drop to 120 would also do. Someone who can't reach 300, and has 120, is `qualified` and isn't contacted, however far off the drop is. Before a rise, the list shows only the back-payment deadline, and not the month by which they must claim. Should it show when each member can claim?
 2. **Who is "falling short"?** Someone who won't reach the months required for eligibility just by paying the compulsory months ahead. A member who is on track or has qualified is left off the contact list even with a gap, though the table of all members shows their deadline. Should they be contacted too?
 3. **Is a month with only an unverified record a gap?** Yes, until the record is confirmed, so that waiting for a check can't hide a deadline. The member may turn out to owe nothing for it.
 4. **Is topping up an exempt month (追納) a repair?** No. That month already counts toward eligibility, so its ten-year deadline isn't shown.
@@ -24,7 +24,8 @@ SPEC.md is a brief, so these were decided without the office.
 - Where records overlap, eligibility and the share of the amount may come from different ones.
 - Paying for a compulsory or voluntary month is taken to make it count toward eligibility.
 - Months ahead exist only where the table has a `compulsory` or `voluntary` row, so the current rows should have an empty `to`.
-- A member's requirement is the one in force in the first month, from the report's on, in which a `required` row covers their age. If there's none, the run stops with 1, except for `months`, which needs none.
+- A member can claim in any month, from the report's on, in which a `required` row covers their age. If there's none, the run stops with 1, except for `months`, which needs none.
+- Their requirement is the first that they can still meet, if need be by having periods confirmed, or else just the first. Their outlook and `spare` leave out months that won't be over while they can still claim with that number.
 - The amount is in months, rounded down to two places when shown. It isn't capped at a full pension, or turned into yen.
 - A period is refused if it begins before its member's month of birth, or names a member or a kind that isn't listed. So is a rule with a value in a column that it doesn't use.
 - A bad row is named once, by the line that it starts on, and later rows aren't compared with it. If a file has a bad header or isn't UTF-8, that alone is reported.

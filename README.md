@@ -42,12 +42,13 @@ The contact list has the three `needs_` outlooks. Members with no deadline come 
 
 | Column | Means |
 |-|-|
+| `required` | the months needed. If the table changes that, it's the first number that the member can still reach |
 | `confirmed`, `amount` | months toward eligibility, and toward the amount, from confirmed periods alone |
 | `unverified`, `unverified_amount` | what confirming the unverified periods would add. Some of those months may be `repairable` too |
 | `repairable`, `lapsed` | gaps that can still be paid, and gaps that can't |
 | `deadline` | the last day to pay the repairable gap that lapses first |
 | `compulsory_ahead`, `voluntary_ahead` | months from this one on that can be paid for |
-| `spare` | `confirmed`, `repairable` and the months ahead, less `required` |
+| `spare` | `confirmed`, `repairable` and the months ahead that come in time, less `required` |
 | `no_rule` | months with a record that no rule covers, which earned nothing |
 
 It exits with 1 for bad data, naming each bad row of the first bad file, with 2 for a wrong command line, member or path, and with 3 if it can't write its output. 100,000 members with a million periods take under 2 seconds and about 200 MB.
@@ -74,8 +75,9 @@ Proved, for any rules and periods once they've been read:
 - A gap is repairable exactly while the window of its own month's rule is open, and has lapsed after that. A member's deadline is the nearest of their repairable gaps', and is never in a month that's over.
 - `confirmed`, `amount`, `repairable`, `lapsed`, `no_rule` and the months ahead each add up just the months that were judged so, and `spare` counts no month twice.
 - Adding unverified periods, or repeating or reordering periods, changes no confirmed total, no count of gaps or of months ahead, and no deadline. `unverified` and `unverified_amount` are exactly what confirming every period would add.
-- A member's requirement is the one in force in the first month, from the report's on, in which one covers their age. They have none only if there's no such month. [NOTES.md](NOTES.md) asks whether that's the right rule.
-- A member has the first outlook, from `qualified` down to `needs_verification`, whose months meet that requirement, and is `out_of_reach` exactly when none does. Anyone who `needs_back_payment` has a deadline.
+- A member's requirement is the first, from the report's month on, that they can still meet, or else just the first. They have none only if no requirement will ever cover their age.
+- A member has the first outlook, from `qualified` down to `needs_verification`, that gives them enough months while that requirement is in force. Anyone who `needs_back_payment` has a deadline.
+- Nobody is `out_of_reach` who could claim in any month to come, by paying all that can be paid and having every past period confirmed.
 - The totals by outlook count each member once, under their own outlook, and add up to the total below them.
 - The contact list holds each member with a `needs_` outlook once, and nobody else. It's in order of deadline, then of months to spare, then of id.
 

@@ -35,17 +35,17 @@ fn ask_for_table(office: Office, command: Str, warning: Str = "") -> List<Row> {
 }
 
 // What the model says of one member.
-data Case { person: Person, required: Int, sums: Expected }
+data Case { person: Person, goal: model.Goal, sums: Expected }
 
-fn Case.outlook(self) -> Str { @sums.outlook(@required) }
-fn Case.spare(self) -> Int { @sums.if_volunteering - @required }
+fn Case.outlook(self) -> Str { @goal.sums.outlook(@goal.required) }
+fn Case.spare(self) -> Int { @goal.sums.if_volunteering - @goal.required }
 
 // Returns none if some member will never have a requirement.
 fn cases_of(office: Office) -> List<Case>? {
   var cases = List<Case>()
   for person in office.people {
-    required = try model.requirements_ahead(person.born, office.rules, office.today).first()
-    cases.push(Case { person, required, sums: model.expected(person, office.rules, office.today) })
+    goal = try model.goal_of(person, office.rules, office.today)
+    cases.push(Case { person, goal, sums: model.expected(person, office.rules, office.today) })
   }
 
   cases
@@ -62,7 +62,7 @@ fn Case.cell(self, column: Str) -> Text {
     "member" => @person.id
     "name" => offices.name_of(@person)
     "outlook" => @outlook()
-    "required" => "{@required}"
+    "required" => "{@goal.required}"
     "confirmed" => "{@sums.confirmed}"
     "amount" => amount_cell(@sums.amount)
     "unverified" => "{@sums.unverified}"
@@ -231,7 +231,7 @@ test "what months prints adds up to what members prints" (seed: Int) with scenar
 
   // One member with no requirement would stop `members`, which the test above checks.
   office.people = office.people.filter(
-    person => not model.requirements_ahead(person.born, office.rules, office.today).is_empty()
+    person => not model.chances(person.born, office.rules, office.today).is_empty()
   )
   with_office(office, () => {
     for at, totals in ask_for_table(office, "members") {
@@ -287,9 +287,12 @@ fn features(office: Office) -> List<Text> {
   var found = List<Text>()
   for case in cases {
     found.push(case.outlook())
-    ahead = model.requirements_ahead(case.person.born, office.rules, office.today)
-    if ahead.any(months => months < case.required) { found.push("requirement falls") }
-    if ahead.any(months => months > case.required) { found.push("requirement rises") }
+    ahead = model.chances(case.person.born, office.rules, office.today)
+    required = case.goal.required
+    if ahead.any(chance => chance.required < required) { found.push("requirement falls") }
+    if ahead.any(chance => chance.required > required) { found.push("requirement rises") }
+    if ahead[0].required != required { found.push("held to a later requirement") }
+    if case.outlook() != case.sums.outlook(required) { found.push("months come too late") }
     if not case.sums.deadlines.is_sorted() { found.push("newer gap lapses first") }
 
     life = model.life_of(case.person, office.rules, office.today)
@@ -313,6 +316,8 @@ test "each hard case is in at least one office in twenty" {
     "no requirement",
     "requirement falls",
     "requirement rises",
+    "held to a later requirement",
+    "months come too late",
     "newer gap lapses first",
     "amount alone",
     "spare breaks a tie",

@@ -19,7 +19,7 @@ pub fn ranked(standings: [Standing]) -> List<Standing> {
 
   standings.filter(member => member.outlook.is_contacted).sorted_by(member => {
     deadline = member.totals.next_deadline
-    (deadline is none, deadline else 0, member.spare(), member.id[..])
+    (deadline is none, deadline else 0, member.spare, member.id[..])
   })
 }
 
@@ -32,5 +32,5 @@ spec fn has_earlier_deadline(member: Standing, other: Standing) -> Bool {
 spec fn wins_tie(member: Standing, other: Standing) -> Bool {
   if member.totals.next_deadline != other.totals.next_deadline { return false }
 
-  member.spare() < other.spare() or (member.spare() == other.spare() and member.id < other.id)
+  member.spare < other.spare or (member.spare == other.spare and member.id < other.id)
 }

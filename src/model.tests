@@ -80,7 +80,7 @@ fn lifetime(born: time.Date, rules: [Rule], today: time.Date) -> List<time.YearM
   var last = today.year_month()
   for rule in rules {
     outgrown = later(born.year_month(), 12 * ((rule.max_age else rule.min_age else 0) + 1))
-    for month in [rule.from, outgrown] {
+    for month in [later(rule.to else rule.from, 1), outgrown] {
       if month > last { last = month }
     }
   }
@@ -88,12 +88,36 @@ fn lifetime(born: time.Date, rules: [Rule], today: time.Date) -> List<time.YearM
   born.year_month().through(last)
 }
 
-// What the person would need in each month that isn't over, and in which they could claim.
-pub fn requirements_ahead(born: time.Date, rules: [Rule], today: time.Date) -> List<Int> {
-  lifetime(born, rules, today)
-    .filter(month => today <= month.last_day())
-    .flat_map(month => said_of(month, born, rules))
-    .filter_map(says => if says is :required(months) { months } else { none })
+// A month that isn't over, in which a person could claim if they had that many months.
+pub data Chance { month: time.YearMonth, required: Int }
+
+pub fn chances(born: time.Date, rules: [Rule], today: time.Date) -> List<Chance> {
+  var found = List<Chance>()
+  for month in lifetime(born, rules, today) {
+    for says in said_of(month, born, rules) {
+      if says is :required(required) and today <= month.last_day() {
+        found.push(Chance { month, required })
+      }
+    }
+  }
+
+  found
+}
+
+// What a person is held to, and the sums of the months that come in time for it.
+pub data Goal { required: Int, sums: Expected }
+
+// Tries claiming in each month in turn. Returns none if the person could never claim.
+pub fn goal_of(person: Person, rules: [Rule], today: time.Date) -> Goal? {
+  life = life_of(person, rules, today)
+  goals = chances(person.born, rules, today).map(chance => Goal {
+    required: chance.required,
+    sums: added_up(life.filter(facts => facts.month < chance.month), today),
+  })
+
+  met = goals.filter(goal => goal.sums.if_all_verified >= goal.required).map(goal => goal.required)
+  first = try (goals.first_where(goal => met.has(goal.required)) else goals.first())
+  try goals.last_where(goal => goal.required == first.required)
 }
 
 fn worth_of(record: Record, said: [Says]) -> Worth? {
@@ -139,8 +163,12 @@ pub fn life_of(person: Person, rules: [Rule], today: time.Date) -> List<Facts> {
 }
 
 pub fn expected(person: Person, rules: [Rule], today: time.Date) -> Expected {
+  added_up(life_of(person, rules, today), today)
+}
+
+fn added_up(life: [Facts], today: time.Date) -> Expected {
   var sums = Expected {}
-  for facts in life_of(person, rules, today) {
+  for facts in life {
     if facts.deadline is some(deadline) {
       if today <= deadline { sums.deadlines.push(deadline) } else { sums.lapsed += 1 }
     }

@@ -2,9 +2,11 @@
 
 part standing_lemmas
 
+import time
 import ./calendar { Month }
 import ./history { History }
 import ./records { Member }
+import ./requirement { needed_in }
 import ./rules { MonthCount, Rules }
 import ./verdict { Verdict }
 
@@ -33,7 +35,14 @@ pub table Outlook    | is_contacted: Bool | meaning: Str {
   out_of_reach       | false              | "falls short even with all of those"
 }
 
-pub data Standing { id: Text, name: Text, required: MonthCount, totals: Totals, outlook: Outlook }
+pub data Standing {
+  id: Text,
+  name: Text,
+  required: MonthCount,
+  totals: Totals,
+  outlook: Outlook,
+  spare: Int,  // how many months the member can miss. If it's negative, they lack that many
+}
 
 // The table has no `required` rule that will apply to this member.
 pub data NoRequirement { id: Text }
@@ -45,7 +54,7 @@ pub fn assess(member: Member, now: Month, office_rules: Rules) -> Standing {
   // Nobody is given up on who could have enough to claim in some month to come.
   claim if succeeds and result.outlook is :out_of_reach {
     every claimed: Month {
-      if claimed >= now and requirement_in(claimed, member, office_rules) is some(needed) {
+      if claimed >= now and needed_in(claimed, member.born, office_rules) is some(needed) {
         over_by(whole_life, claimed).count(month => could_count(month)) < needed
       }
     }
@@ -55,20 +64,19 @@ pub fn assess(member: Member, now: Month, office_rules: Rules) -> Standing {
   claim if succeeds and result.outlook is not :out_of_reach {
     any claimed: Month {
       claimed >= now
-        and requirement_in(claimed, member, office_rules) == result.required
+        and needed_in(claimed, member.born, office_rules) == result.required
         and over_by(whole_life, claimed).count(month => counts_under(result.outlook, month))
           >= result.required
     }
   }
 
-  // The requirement is the first that will apply to the member, from this month on. Only a member
-  // to whom none ever will is refused.
+  // Only a member to whom no requirement will ever apply is refused.
   claim fails == every month: Month {
-    month < now or requirement_in(month, member, office_rules) is none
+    month < now or needed_in(month, member.born, office_rules) is none
   }
 
   claim if succeeds {
-    is_first_requirement(result.required, member, now, office_rules)
+    required_of(member.born, whole_life, now, office_rules) == result.required
   }
 
   claim if succeeds { result.id == member.id and result.name == member.name }
@@ -82,27 +90,25 @@ pub fn assess(member: Member, now: Month, office_rules: Rules) -> Standing {
       and (result.outlook is :qualified) == (result.totals.confirmed >= result.required)
   }
 
-  // Nobody is left to carry on as they are, unless that is enough.
+  // A member is asked for the least that would be enough, of the months that come in time.
+  spec in_time =
+    over_by(whole_life, requirement.last_month(result.required, member.born, office_rules))
+  spec if_paying_on = in_time.count(month => counts_by_paying_on(month))
+  spec if_back_paying = in_time.count(month => counts_by_back_paying(month))
+  spec if_paying_all = in_time.count(month => counts_by_paying_all(month))
+  spec if_all_verified = in_time.count(month => could_count(month))
   claim if succeeds {
-    (result.outlook is :qualified | :on_track)
-      == (result.totals.confirmed + months.count(month => month.payment is :compulsory_ahead)
-        >= result.required)
-  }
-
-  // A member is asked for the least that would be enough.
-  spec if_paying_on = months.count(month => counts_by_paying_on(month))
-  spec if_back_paying = months.count(month => counts_by_back_paying(month))
-  spec if_paying_all = months.count(month => counts_by_paying_all(month))
-  spec if_all_verified = months.count(month => could_count(month))
-  claim if succeeds {
-    (result.outlook is :needs_back_payment) == (if_paying_on < result.required <= if_back_paying)
+    (result.outlook is :qualified | :on_track) == (result.required <= if_paying_on)
+      and (result.outlook is :needs_back_payment)
+        == (if_paying_on < result.required <= if_back_paying)
       and (result.outlook is :needs_voluntary)
         == (if_back_paying < result.required <= if_paying_all)
       and (result.outlook is :needs_verification)
         == (if_paying_all < result.required <= if_all_verified)
+      and (result.outlook is :out_of_reach) == (if_all_verified < result.required)
   }
 
-  claim if succeeds { result.spare() == if_paying_all - result.required }
+  claim if succeeds { result.spare == if_paying_all - result.required }
 
   // Nobody is asked for something that they can't do.
   claim if succeeds and result.outlook is :needs_back_payment {
@@ -111,11 +117,6 @@ pub fn assess(member: Member, now: Month, office_rules: Rules) -> Standing {
 
   claim if succeeds and result.outlook is :needs_voluntary { result.totals.voluntary_ahead > 0 }
   claim if succeeds and result.outlook is :needs_verification { result.totals.unverified > 0 }
-
-  // Nobody is given up on who has enough different months left, nor promised a month twice.
-  claim if succeeds {
-    (result.outlook is :out_of_reach) == (if_all_verified < result.required)
-  }
 
   claim if succeeds {
     result.totals.repairable == months.count(month => month.payment is :repairable(_))
@@ -143,35 +144,103 @@ pub fn assess(member: Member, now: Month, office_rules: Rules) -> Standing {
     }
   }
 
-  required = required_of(member, now, office_rules) else fail NoRequirement { id: member.id }
-  totals = add_up(history.of(member, now, office_rules).verdicts)
+  life = history.of(member, now, office_rules)
+  required = required_of(member.born, life, now, office_rules)
+    else fail NoRequirement { id: member.id }
+  totals = add_up(life.verdicts)
+
+  // Adding up is slow, so it isn't done twice in the usual case, where every month is in time.
+  timely = in_time_for(required, member.born, life, office_rules)
+  usable = if timely.size == life.verdicts.size { totals } else { add_up(timely) }
+  outlook = outlook_for(usable, required)
+
+  spec last_chance = requirement.last_month(required, member.born, office_rules)
+  spec earlier = over_by(life, last_chance)
+  prove last_chance >= now
+  prove earlier.all(month => is_consistent(month))
+  prove if timely.size == months.size { earlier == months }
+  prove usable == add_up(earlier)
+  proof deadline_belongs_to_a_gap(months)
+  prove every month in months {
+    if month.payment is :repairable(deadline) { deadline >= now }
+  }
+
+  proof asks_for_enough(earlier, required)
+  prove every at in earlier.size..months.size { not months[at].earned.confirmed.is_qualifying }
+  proof later_months_only_add(months, earlier.size)
+  prove needed_in(last_chance, member.born, office_rules) == required
+  prove if outlook is :out_of_reach { not can_meet(required, member.born, life, office_rules) }
+  prove every claimed: Month {
+    if outlook is :out_of_reach
+        and claimed >= now
+        and needed_in(claimed, member.born, office_rules) is some(needed) {
+      over_by(life, claimed).count(month => could_count(month)) < needed
+    }
+  } by {
+    no_chance_is_missed(member.born, life, now, office_rules, claimed)
+  }
+
   Standing {
     id: member.id,
     name: member.name,
     required,
     totals,
-    outlook: outlook_for(totals, required),
+    outlook,
+    spare: usable.within_reach() - required,
   }
 }
 
-// The requirement is the one in force when the member can first claim: in the first month from now
-// on that a `required` rule covers them.
-fn required_of(member: Member, now: Month, office_rules: Rules) -> MonthCount? {
-  claim if result is some(required) {
-    is_first_requirement(required, member, now, office_rules)
-  } else {
-    every month: Month {
-      month < now or requirement_in(month, member, office_rules) is none
+// A member is held to the first requirement that they can still meet, or else just to the first.
+fn required_of(born: time.Date, life: History, now: Month, office_rules: Rules) -> MonthCount? {
+  claim (result is none)
+    == every month: Month { month < now or needed_in(month, born, office_rules) is none }
+
+  // One is passed over only if it can't be met, and for one that can.
+  claim every month: Month {
+    if result is some(required)
+        and month >= now
+        and needed_in(month, born, office_rules) is some(needed) {
+      if can_meet(needed, born, life, office_rules) {
+        can_meet(required, born, life, office_rules)
+          and applies_between(required, now, month, born, office_rules)
+      } else {
+        can_meet(required, born, life, office_rules)
+          or applies_between(required, now, month, born, office_rules)
+      }
     }
   }
 
-  claim_months = office_rules.required_months.rules.filter_map(rule => {
-    (first, last) = rule.scope.months_for(member.born)
-    if max(first, now) <= last { Month.of(max(first, now)) } else { none }
+  claim if result is some(required) {
+    applies_between(required, now, calendar.last_month, born, office_rules)
+  }
+
+  ahead = requirement.ahead(born, now, office_rules)
+  within_reach = ahead.first_where(next => can_meet(next.months, born, life, office_rules))
+  (within_reach else ahead.first())?.months
+}
+
+fn can_meet(required: MonthCount, born: time.Date, life: History, office_rules: Rules) -> Bool {
+  spec in_time = over_by(life, requirement.last_month(required, born, office_rules))
+  claim result == (in_time.count(month => could_count(month)) >= required)
+
+  usable = in_time_for(required, born, life, office_rules).count(month => {
+    month.earned.confirmed.is_qualifying
+      or month.awaits_verification()
+      or month.payment is not :not_due | :lapsed(_)
   })
 
-  month = try claim_months.min()
-  office_rules.required_months.in_force(month, calendar.age_in(month, member.born))
+  usable >= required
+}
+
+// Returns the months that will be over while the member can still claim with that many.
+fn in_time_for(
+  required: MonthCount,
+  born: time.Date,
+  life: History,
+  office_rules: Rules,
+) -> [Verdict] {
+  last_chance = requirement.last_month(required, born, office_rules)
+  life.verdicts.first_items(max(last_chance - life.first, 0))
 }
 
 fn add_up(months: [Verdict]) -> Totals {
@@ -199,6 +268,7 @@ fn add_up(months: [Verdict]) -> Totals {
       == months.count(month => month.earned.if_verified.is_qualifying)
   }
 
+  claim result.only_by_verifying <= result.unverified
   claim result.amount + result.unverified_amount
     == months.sum(month => Int(month.earned.if_verified.share))
 
@@ -222,7 +292,7 @@ fn add_up(months: [Verdict]) -> Totals {
 }
 
 // The months that the member would have by paying all that can still be paid.
-pub fn Totals.within_reach(self) -> Int {
+fn Totals.within_reach(self) -> Int {
   @confirmed + @compulsory_ahead + @repairable + @voluntary_ahead
 }
 
@@ -242,31 +312,20 @@ fn outlook_for(totals: Totals, required: Int) -> Outlook {
   }
 }
 
-// How many of the months within reach the member can miss. If it's negative, they lack that many.
-pub fn Standing.spare(self) -> Int { @totals.within_reach() - @required }
-
-// What the member would need, if they claimed their pension in that month.
-spec fn requirement_in(month: Month, member: Member, office_rules: Rules) -> MonthCount? {
-  office_rules.required_months.in_force(month, calendar.age_in(month, member.born))
-}
-
-spec fn is_first_requirement(
+spec fn applies_between(
   required: MonthCount,
-  member: Member,
-  now: Month,
+  first: Month,
+  last: Month,
+  born: time.Date,
   office_rules: Rules,
 ) -> Bool {
-  any first: Month {
-    first >= now
-      and requirement_in(first, member, office_rules) == required
-      and every month: Month {
-        if now <= month < first { requirement_in(month, member, office_rules) is none }
-      }
+  any month: Month {
+    first <= month <= last and needed_in(month, born, office_rules) == required
   }
 }
 
 // The months that can have been earned by the time that a pension is claimed.
-spec fn over_by(life: History, claimed: Month) -> [Verdict] {
+spec fn over_by(life: History, claimed: Int) -> [Verdict] {
   life.verdicts[..(claimed - life.first).clamp(0, life.verdicts.size)]
 }
 

@@ -54,14 +54,21 @@ test "the outlook changes at the exact month" {
   office_rules = rules.parse(example_rules.replace(",120,", ",{rung.required},"))
   found = assess(member, month("2027-01"), office_rules)
   expect found.outlook == rung.outlook
-  expect found.spare() == 160 - rung.required
+  expect found.spare == 160 - rung.required
 }
 
 test "the requirement is the one in force at pension age, or now for someone older" {
-  expect standing_of("1952-07-31", [], now: "2010-01").required == 300
+  enough_for_either: [Str] = ["employment,1974-01,1998-12,confirmed"]
+  expect standing_of("1952-07-31", enough_for_either, now: "2010-01").required == 300
+  expect standing_of("1952-08-02", enough_for_either, now: "2010-01").required == 120
   expect standing_of("1952-08-02", [], now: "2010-01").required == 120
   expect standing_of("1940-01-02", [], now: "2017-07").required == 300
   expect standing_of("1940-01-02", [], now: "2017-08").required == 120
+}
+
+test "a member who can meet the first requirement isn't left to wait for a lower one" {
+  found = standing_of("1946-01-10", ["employment,1974-01,1997-12,confirmed"], now: "2010-01")
+  expect (found.outlook, found.required) == (:needs_voluntary, 300)
 }
 
 test "a member who can only meet a later, lower requirement isn't given up on" {
@@ -89,6 +96,11 @@ test "a month that's earned after a requirement has risen doesn't count toward t
 
   in_time = standing_under("required,1961-04,2028-01,60,,,,120\nrequired,2028-02,,60,,,,180")
   expect (in_time.outlook, in_time.required) == (:on_track, 120)
+}
+
+test "splitting a requirement into two rows changes nothing" {
+  expect standing_under("required,1961-04,2027-03,60,,,,120\nrequired,2027-04,,60,,,,120")
+    == standing_under("required,1961-04,,60,,,,120")
 }
 
 test "a member with no requirement isn't guessed at" {
@@ -152,7 +164,7 @@ test "a member's totals and outlook agree with the model" (
     found = assess(member, calendar.month_of(today), office_rules)
     totals = found.totals
     expect found.outlook.name == sums.outlook(required)
-    expect found.spare() == sums.if_volunteering - required
+    expect found.spare == sums.if_volunteering - required
     expect (totals.confirmed, totals.unverified) == (sums.confirmed, sums.unverified)
     expect (totals.amount, totals.unverified_amount)
       == (sums.amount * whole / model.full_share, sums.unverified_amount * whole / model.full_share)

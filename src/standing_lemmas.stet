@@ -1,4 +1,4 @@
-// Proves what unverified periods can and can't do to a member's totals.
+// Proves what unverified periods can and can't do to a member's totals, and what an outlook means.
 
 part of standing
 
@@ -98,5 +98,79 @@ proof fn same_credits(hoped: [Verdict], verified: [Verdict]) {
 
   if hoped.size > 0 {
     same_credits(hoped[..hoped.size - 1], verified[..verified.size - 1])
+  }
+}
+
+proof fn asks_for_enough(months: [Verdict], required: MonthCount) {
+  require months.all(month => is_consistent(month))
+
+  spec outlook = outlook_for(add_up(months), required)
+  claim (outlook is :out_of_reach) == (months.count(month => could_count(month)) < required)
+  claim outlook is :out_of_reach or months.count(month => counts_under(outlook, month)) >= required
+
+  counts_by_outlook(months, outlook)
+}
+
+proof fn counts_by_outlook(months: [Verdict], outlook: Outlook) {
+  claim months.count(month => counts_under(outlook, month)) == match outlook {
+    :qualified => months.count(month => month.earned.confirmed.is_qualifying)
+    :on_track => months.count(month => counts_by_paying_on(month))
+    :needs_back_payment => months.count(month => counts_by_back_paying(month))
+    :needs_voluntary => months.count(month => counts_by_paying_all(month))
+    :needs_verification | :out_of_reach => months.count(month => could_count(month))
+  }
+}
+
+proof fn later_months_only_add(months: [Verdict], cut: Int) {
+  require 0 <= cut <= months.size
+  require every at in cut..months.size { not months[at].earned.confirmed.is_qualifying }
+
+  spec of_earlier = add_up(months[..cut])
+  spec of_all = add_up(months)
+  claim of_earlier.confirmed == of_all.confirmed
+  claim of_earlier.repairable <= of_all.repairable
+  claim of_earlier.voluntary_ahead <= of_all.voluntary_ahead
+  claim of_earlier.unverified <= of_all.unverified
+
+  prove months == months[..cut] + months[cut..]
+  count_join(months[..cut], months[cut..], month => month.earned.confirmed.is_qualifying)
+  count_join(months[..cut], months[cut..], month => month.payment is :repairable(_))
+  count_join(months[..cut], months[cut..], month => month.payment is :voluntary_ahead)
+  count_join(months[..cut], months[cut..], month => month.awaits_verification())
+}
+
+proof fn deadline_belongs_to_a_gap(months: [Verdict]) {
+  spec totals = add_up(months)
+  claim if totals.next_deadline is some(deadline) {
+    any month in months { month.payment == :repairable(deadline) }
+  } else {
+    totals.repairable == 0
+  }
+}
+
+proof fn waiting_loses_no_month(life: History, earlier: Int, later: Int) {
+  claim if earlier <= later {
+    over_by(life, earlier).count(month => could_count(month))
+      <= over_by(life, later).count(month => could_count(month))
+  }
+}
+
+// A member who could claim in some month is held to a requirement that they can meet.
+proof fn no_chance_is_missed(
+  born: time.Date,
+  life: History,
+  now: Month,
+  office_rules: Rules,
+  claimed: Month,
+) {
+  claim if claimed >= now
+      and needed_in(claimed, born, office_rules) is some(needed)
+      and over_by(life, claimed).count(month => could_count(month)) >= needed {
+    required_of(born, life, now, office_rules) is some(required)
+      and can_meet(required, born, life, office_rules)
+  }
+
+  if needed_in(claimed, born, office_rules) is some(needed) {
+    waiting_loses_no_month(life, claimed, requirement.last_month(needed, born, office_rules))
   }
 }

@@ -119,7 +119,7 @@ pub fn contact_list(ranked: [Standing]) -> Table {
       "{member.required}",
       "{totals.confirmed}",
       "{totals.repairable}",
-      "{member.spare()}",
+      "{member.spare}",
       "{totals.unverified}",
     ])
   }
