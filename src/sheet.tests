@@ -35,6 +35,10 @@ test "any number of columns may have no name" {
   expect spans("from,to,,\n0000-01,0000-02,,") == [(0, 1)]
 }
 
+test "columns that aren't read may share a name" {
+  expect spans("from,備考,to,備考\n0000-01,a,0000-02,b") == [(0, 1)]
+}
+
 test "bad rows are still reported after one with too few cells" {
   expect problems("from,to\n2020-02,2020-01\n2020-01,2020-01\n\nJan-20,\n2020-01\nx,") == [
     "2: to is before from",
