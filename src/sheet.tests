@@ -39,6 +39,27 @@ test "columns that aren't read may share a name" {
   expect spans("from,備考,to,備考\n0000-01,a,0000-02,b") == [(0, 1)]
 }
 
+table Heading | title: Str | cell: Str {
+  from        | "from"     | "0000-01"
+  to          | "to"       | "0000-02"
+  padded_to   | " to"      | "0000-02"
+  capital_to  | "To"       | "x"
+  note        | "note"     | "0000-03"
+  unnamed     | ""         | "x"
+}
+
+test "a header is accepted just when it has each wanted column once, whatever else it has" {
+  headings = [each(Heading.all), each(Heading.all), each(Heading.all), each(Heading.all)]
+  titles = headings.map(heading => heading.title).join(",")
+  text = "{titles}\n{headings.map(heading => heading.cell).join(",")}"
+  if headings.count(heading => heading is :from) == 1
+      and headings.count(heading => heading is :to | :padded_to) == 1 {
+    expect spans(text) == [(0, 1)]
+  } else {
+    expect problems(text) is [problem] and problem.starts_with("1: ")
+  }
+}
+
 test "bad rows are still reported after one with too few cells" {
   expect problems("from,to\n2020-02,2020-01\n2020-01,2020-01\n\nJan-20,\n2020-01\nx,") == [
     "2: to is before from",
