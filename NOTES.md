@@ -28,5 +28,6 @@ SPEC.md is a brief, so these were decided without the office.
 - Their requirement is the first that they can still meet, if need be by having periods confirmed, or else just the first. Their outlook and `spare` leave out months that won't be over while they can still claim with that number.
 - The amount is in months, rounded down to two places when shown. It isn't capped at a full pension, or turned into yen.
 - A period is refused if it begins before its member's month of birth, or names a member or a kind that isn't listed. So is a rule with a value in a column that it doesn't use.
+- A header is refused if it repeats a column that's read.
 - A bad row is named once, by the line that it starts on, and later rows aren't compared with it. If a file has a bad header or isn't UTF-8, that alone is reported.
 - Ids are compared as text, so 07 and 7 are different members. The id settles the last ties on the contact list.

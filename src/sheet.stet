@@ -87,7 +87,7 @@ fn read_header(edit source: Source, columns: [Str]) -> List<Text> {
   if source.next() {
     for cell in source.reader.row {
       name = unicode.trim(cell)
-      if not name.is_empty() and names.has(name) { fail bad_csv(:duplicate_column) }
+      if columns.has(name) and names.has(name) { fail bad_csv(:duplicate_column) }
       names.push(name)
     }
   }
