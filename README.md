@@ -51,7 +51,7 @@ The contact list has the three `needs_` outlooks. Members with no deadline come 
 | `spare` | `confirmed`, `repairable` and the months ahead that come in time, less `required` |
 | `no_rule` | months with a record that no rule covers, which earned nothing |
 
-It exits with 1 for bad data, naming each bad row of the first bad file, with 2 for a wrong command line, member or path, and with 3 if it can't write its output. 100,000 members with a million periods take under 2 seconds and about 200 MB.
+It exits with 1 for bad data, naming each bad row of the first bad file, with 2 for a wrong command line, member or path, and with 3 if it can't write its output. 100,000 members with a million periods take about 2 seconds and 200 MB under the example table, and about 15 seconds under one of 440 rows.
 
 ## The files
 All are UTF-8 CSV with a header, as in [example/](example/). Other columns are ignored. `from` and `to` are months such as 2027-01, both included, and an empty `to` has no end.
