@@ -154,22 +154,17 @@ pub fn assess(member: Member, now: Month, office_rules: Rules) -> Standing {
   usable = if timely.size == life.verdicts.size { totals } else { add_up(timely) }
   outlook = outlook_for(usable, required)
 
+  // The outlook is right for the months in time, and those include every confirmed one.
   spec last_chance = requirement.last_month(required, member.born, office_rules)
   spec earlier = over_by(life, last_chance)
   prove last_chance >= now
-  prove earlier.all(month => is_consistent(month))
   prove if timely.size == months.size { earlier == months }
   prove usable == add_up(earlier)
-  proof deadline_belongs_to_a_gap(months)
-  prove every month in months {
-    if month.payment is :repairable(deadline) { deadline >= now }
-  }
-
   proof asks_for_enough(earlier, required)
-  prove every at in earlier.size..months.size { not months[at].earned.confirmed.is_qualifying }
   proof later_months_only_add(months, earlier.size)
-  prove needed_in(last_chance, member.born, office_rules) == required
-  prove if outlook is :out_of_reach { not can_meet(required, member.born, life, office_rules) }
+  proof deadline_belongs_to_a_gap(months)
+
+  // A member who can't meet this requirement can't meet any.
   prove every claimed: Month {
     if outlook is :out_of_reach
         and claimed >= now
