@@ -3,16 +3,9 @@
 ## Open questions
 SPEC.md is a brief, so these were decided without the office.
 
-1. **When the requirement changes, which one is a member held to?** The first that they can still meet. So someone who could reach 300 months at 65 is contacted, though waiting for a drop to 120 would also do. Someone who can't reach 300, and has 120, is `qualified` and isn't contacted, however far off the drop is. Before a rise, the list shows only the back-payment deadline, and not the month by which they must claim. Should it show when each member can claim?
-2. **Who is "falling short"?** Someone who won't reach the months required for eligibility just by paying the compulsory months ahead. A member who is on track or has qualified is left off the contact list even with a gap, though the table of all members shows their deadline. That includes a 49-year-old with no months at all, who must pay every one of the 120 ahead. Should they be contacted too?
-3. **Is a month with only an unverified record a gap?** Yes, until the record is confirmed, so that waiting for a check can't hide a deadline. The member may turn out to owe nothing for it.
-4. **Is topping up an exempt month (追納) a repair?** No. That month already counts toward eligibility, so its ten-year deadline isn't shown.
-5. **What about a recorded month that no rule covers?** That record earns nothing for the month, and the run goes on and says so. Should it stop instead?
-6. **Should a table whose payment rows stop, or are missing, be refused?** It's taken at its word, with no warning. If the example's `compulsory` and `voluntary` rows end in 2027-03, a 31-year-old is `out_of_reach`, and two of the four contacts drop off the list. With no `compulsory` row, nobody has a deadline.
-7. **Should the table say which kind of period a payment becomes?** It doesn't, so paying for a compulsory or voluntary month is taken to make it count toward eligibility, even at an age when no kind of period counts.
-8. **Should prepaid months, or a job that goes on, count as on track?** They don't. A 62-year-old with 117 months who has prepaid the last 3 is contacted as `needs_voluntary`, and so is one whose job will bring them to 120.
-9. **Should a member who is born after the report's date be refused?** They aren't, so that a report can be run for a past date. So mistyping 1968 as 2068 makes a member with no periods `on_track`.
-10. **Do the office's cells ever have line breaks?** They may, as CSV allows. So two rows with a lone `"` as their note, such as a ditto mark typed in a text editor, are read as one row, and the second and any between are lost with no warning. Refusing line breaks would catch that.
+1. **Should a table whose payment rows stop, or are missing, be refused?** It's taken at its word, with no warning. If the example's `compulsory` and `voluntary` rows end in 2027-03, a 31-year-old is `out_of_reach`, and two of the four contacts drop off the list. With no `compulsory` row, nobody has a deadline.
+2. **Should a member who is born after the report's date be refused?** They aren't, so that a report can be run for a past date. So mistyping 1968 as 2068 makes a member with no periods `on_track`.
+3. **Do the office's cells ever have line breaks?** They may, as CSV allows. So two rows with a lone `"` as their note, such as a ditto mark typed in a text editor, are read as one row, and the second and any between are lost with no warning. Refusing line breaks would catch that.
 
 ## What must always hold
 1. A calendar month counts at most once, whatever records overlap it.
@@ -23,13 +16,18 @@ SPEC.md is a brief, so these were decided without the office.
 6. No report is made from input that was only partly understood.
 
 ## Other rules
-- A month earns nothing until it's over. The report's own month is a month ahead, even if it's prepaid or inside a period with no end.
+- A month earns nothing until it's over. The report's own month is a month ahead, even if it's prepaid or inside a period with no end. So prepaid months, and those of a job that goes on, count only once they're over.
 - A deadline is a month's last day, and payment on that day is in time. Weekends and holidays don't move it.
 - An age is reached on the day before the birthday, and a month is judged by the age at its end. No rule covers a month that ended before the member was born.
 - Where records overlap, eligibility and the share of the amount may come from different ones.
 - Months ahead exist only where the table has a `compulsory` or `voluntary` row, so the current rows should have an empty `to`.
 - A member can claim in any month, from the report's on, in which a `required` row covers their age. If there's none, the run stops with 1, except for `months`, which needs none.
-- Their requirement is the first that they can still meet, if need be by having periods confirmed, or else just the first. Their outlook and `spare` leave out months that won't be over while they can still claim with that number.
+- A member is held to the first requirement that they can still meet, if need be by having periods confirmed, or else just to the first. Their outlook and `spare` leave out months that won't be over while they can still claim with that number.
+- Qualified and on-track members stay off the contact list, even with a repairable gap or no months yet.
+- A month with only an unverified record stays a gap until the record is confirmed.
+- Topping up an exempt month (追納) isn't a repair, so its deadline isn't shown.
+- A recorded month that no rule covers earns nothing from that record. The run goes on, and warns.
+- Paying for a compulsory or voluntary month makes it count toward eligibility, even at an age when no kind of period counts.
 - The amount is in months, rounded down to two places when shown. It isn't capped at a full pension, or turned into yen.
 - A period is refused if it begins before its member's month of birth, or names a member or a kind that isn't listed. So is a rule with a value in a column that it doesn't use.
 - A header is refused if it repeats a column that's read.
