@@ -35,3 +35,7 @@ pub fn no_rule_warning(members: Int) -> Text {
   "Warning: members with recorded months that no rule covers: {members}\n"
     + "Those records earned nothing. The members command shows whose they are, under no_rule.\n"
 }
+
+pub fn compulsory_break(left_out: Str) -> Text {
+  "the compulsory rows leave out {left_out}, but must go on with no break and no end"
+}

@@ -175,6 +175,39 @@ test "a table with no requirement gives no list" with scenarios {
   })
 }
 
+fn expect_every_command_refuses(messages: Str) {
+  for command in ["report", "contacts", "members", "months 1004"] {
+    expect ask(command) == CommandResult { exit_code: 1, stderr: "{messages}\n" }
+  }
+}
+
+test "a table whose compulsory months break off is refused" with scenarios {
+  (rows, left_out) = each(
+    ("compulsory,1961-04,2027-03,", "2027-04"),
+    ("compulsory,2025-04,,20,59,,,25,\ncompulsory,1961-04,2024-03,", "2024-04"),
+  )
+  with_example(() => {
+    write_file("rules.csv", helpers.example_rules.replace("compulsory,1961-04,,", rows))
+    expect_every_command_refuses("rules.csv: {helpers.compulsory_break(left_out)}")
+  })
+}
+
+test "a table with no compulsory row is refused" with scenarios {
+  with_example(() => {
+    others = helpers.example_rules.lines().filter(line => not line.starts_with("compulsory"))
+    write_file("rules.csv", others.join("\n"))
+    expect_every_command_refuses("rules.csv: the table has no compulsory row")
+  })
+}
+
+test "compulsory rows may come in any order" with scenarios {
+  with_example(() => {
+    rows = "compulsory,2025-04,,20,59,,,25,\ncompulsory,1961-04,2025-03,"
+    write_file("rules.csv", helpers.example_rules.replace("compulsory,1961-04,,", rows))
+    expect ask("contacts") == printed(example_contacts)
+  })
+}
+
 test "a gap is shown as repairable on its last day, and not on the next" with scenarios {
   with_example(() => {
     expect ask("months 1004", on: "2027-01-31").stdout.contains("2027-01-31")
