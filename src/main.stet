@@ -54,6 +54,9 @@ claim before io.with_stdout(_) {
 claim before io.with_stdout(_) { sheet.each_row never failed }
 claim never uses Stdout except [io.with_stdout, cli.read, cli.report]
 
+// No month is judged under a table whose compulsory months break off.
+claim before history.of(_, _, office_rules) { office_rules.stays_compulsory() }
+
 fn load<T: Owned>(name: Str, path: Path, parse: fn(Str) -> T fails sheet.Refused) -> T {
   contents = io.read(path) catch e {
     fail Stopped { exit_code: bad_request, messages: ["{name}: {e.reason}"] }

@@ -1,6 +1,6 @@
 // The office's dated rule table. The program has no pension rules of its own.
 
-import ./calendar
+import ./calendar { Month }
 import ./credit { Credit, Share }
 import ./schedule { Age, Schedule, Scope }
 import ./sheet { Mistake, Row }
@@ -100,5 +100,20 @@ fn read_credit(row: Row) -> Credit {
 fn check_empty(row: Row, unused: [Str]) {
   for column in unused {
     if not row.cell(column).is_empty() { fail row.expected(column, "empty in this rule") }
+  }
+}
+
+// Some month is compulsory, at one age or another, and so is every month after such a one.
+pub spec fn Rules.stays_compulsory(self) -> Bool {
+  @is_compulsory_in(calendar.last_month) and every earlier: Month {
+    every later: Month {
+      if earlier <= later and @is_compulsory_in(earlier) { @is_compulsory_in(later) }
+    }
+  }
+}
+
+spec fn Rules.is_compulsory_in(self, month: Int) -> Bool {
+  any rule in @contributions.rules {
+    rule.value is :compulsory(_) and rule.scope.first <= month <= rule.scope.last
   }
 }

@@ -76,3 +76,33 @@ test "an empty age is no limit, even at the ends of the calendar" {
   judged = each(0, calendar.last_month)
   expect required.in_force(judged, calendar.age_in(judged, helpers.date("0000-01-01"))) == 120
 }
+
+type MonthOfYear = Int where 1 <= it <= 6
+
+data Drawn { is_voluntary: Bool, from: MonthOfYear, to: MonthOfYear? } where from <= (to else from)
+
+test "a table is refused just when its compulsory months break off, naming the first" (
+  drawn: List<Drawn>,
+) {
+  // Each row has an age of its own, so that their months may overlap.
+  var rows = ""
+  for age, row in drawn {
+    to = if row.to is some(last) { "2000-0{last}" } else { "" }
+    scope = "2000-0{row.from},{to},{age},{age}"
+    rows.add(if row.is_voluntary { "voluntary,{scope},,,\n" } else { "compulsory,{scope},,,25\n" })
+  }
+
+  is_covered = List.filled_by(
+    8,
+    at => drawn.any(row => not row.is_voluntary and row.from <= at <= (row.to else at)),
+  )
+  if is_covered.find(true) is some(start) {
+    if is_covered[start..].find(false) is some(length) {
+      expect problems(rows) == [helpers.compulsory_break("2000-0{start + length}")]
+    } else {
+      expect problems(rows) == []
+    }
+  } else {
+    expect problems(rows) == ["the table has no compulsory row"]
+  }
+}
