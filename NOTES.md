@@ -3,9 +3,8 @@
 ## Open questions
 SPEC.md is a brief, so these were decided without the office.
 
-1. **Should a table whose payment rows stop, or are missing, be refused?** It's taken at its word, with no warning. If the example's `compulsory` and `voluntary` rows end in 2027-03, a 31-year-old is `out_of_reach`, and two of the four contacts drop off the list. With no `compulsory` row, nobody has a deadline.
-2. **Should a member who is born after the report's date be refused?** They aren't, so that a report can be run for a past date. So mistyping 1968 as 2068 makes a member with no periods `on_track`.
-3. **Do the office's cells ever have line breaks?** They may, as CSV allows. So two rows with a lone `"` as their note, such as a ditto mark typed in a text editor, are read as one row, and the second and any between are lost with no warning. Refusing line breaks would catch that.
+1. **Should a member who is born after the report's date be refused?** They aren't, so that a report can be run for a past date. So mistyping 1968 as 2068 makes a member with no periods `on_track`.
+2. **Do the office's cells ever have line breaks?** They may, as CSV allows. So two rows with a lone `"` as their note, such as a ditto mark typed in a text editor, are read as one row, and the second and any between are lost with no warning. Refusing line breaks would catch that.
 
 ## What must always hold
 1. A calendar month counts at most once, whatever records overlap it.
@@ -14,13 +13,15 @@ SPEC.md is a brief, so these were decided without the office.
 4. An unverified period never changes a confirmed total, and never hides a deadline.
 5. Everyone who is heading to fall short and can still avoid it is on the contact list, once, with the nearest deadline first.
 6. No report is made from input that was only partly understood.
+7. No report is made from a table whose compulsory months break off.
 
 ## Other rules
 - A month earns nothing until it's over. The report's own month is a month ahead, even if it's prepaid or inside a period with no end. So prepaid months, and those of a job that goes on, count only once they're over.
 - A deadline is a month's last day, and payment on that day is in time. Weekends and holidays don't move it.
 - An age is reached on the day before the birthday, and a month is judged by the age at its end. No rule covers a month that ended before the member was born.
 - Where records overlap, eligibility and the share of the amount may come from different ones.
-- Months ahead exist only where the table has a `compulsory` or `voluntary` row, so the current rows should have an empty `to`.
+- Months ahead exist only where the table has a `compulsory` or `voluntary` row for the member's age.
+- The calendar ends with 9999-12, so a `to` of that month is the same as no end.
 - A member can claim in any month, from the report's on, in which a `required` row covers their age. If there's none, the run stops with 1, except for `months`, which needs none.
 - A member is held to the first requirement that they can still meet, if need be by having periods confirmed, or else just to the first. Their outlook and `spare` leave out months that won't be over while they can still claim with that number.
 - Qualified and on-track members stay off the contact list, even with a repairable gap or no months yet.

@@ -67,6 +67,8 @@ All are UTF-8 CSV with a header, as in [example/](example/). Other columns are i
 | `voluntary` | a month can be paid for, but not once it's over. It's one subject with `compulsory` | `max_age` |
 | any other name | what a month in that kind of period earns | `counts_toward`: `both`, `eligibility`, `amount` or `neither`. For `both` and `amount`, a `share`: 1, or a fraction such as 5/8 with a denominator up to 16 |
 
+Ignoring ages, the `compulsory` rows together must cover every month from their earliest `from` on, with no end. They may come in any order. Otherwise the table is refused, and the first month that's left out is named. A table with no `compulsory` row is refused too. If it has bad rows, those alone are reported. Months before the earliest `compulsory` row are never gaps.
+
 [NOTES.md](NOTES.md) has the open questions and the finer rules.
 
 ## What's proved, and what's tested
@@ -81,7 +83,7 @@ Proved, for any rules and periods once they've been read:
 - The totals by outlook count each member once, under their own outlook, and add up to the total below them.
 - The contact list holds each member with a `needs_` outlook once, and nobody else. It's in order of deadline, then of months to spare, then of id.
 
-It's also proved that no report or table is printed until all three files have been read, nor if a row in one was found to be bad.
+It's also proved that no report or table is printed until all three files have been read, nor if a row in one was found to be bad. No month is judged under a table whose compulsory months break off, and that check refuses no other table.
 
 The proofs don't rule out a panic, and these are only tested:
 - Turning the files' text into rules, members and periods, which includes finding and naming the bad rows.

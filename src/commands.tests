@@ -164,6 +164,27 @@ test "members, contacts and report agree with the model, under any table" (seed:
   })
 }
 
+// Returns what every command should say of the office's slips, which is empty if it has none.
+fn refusal(office: Office) -> Text {
+  match model.compulsion(office.rules) {
+    :absent => "rules.csv: the table has no compulsory row\n"
+    :leaves_out(month) => "rules.csv: {helpers.compulsory_break("{month}")}\n"
+    :unbroken => ""
+  }
+}
+
+test "every command refuses an office with a slip" (seed: Int) with scenarios {
+  office = offices.made_from(seed, allows_slips: true)
+  stderr = refusal(office)
+  if stderr.is_empty() { return }
+
+  with_office(office, () => {
+    for command in ["report", "contacts", "members", "months {office.people[0].id}"] {
+      expect ask(office, command) == CommandResult { exit_code: 1, stderr }
+    }
+  })
+}
+
 fn text_at(row: Row, column: Str) -> Text {
   row.get(column) else panic("there's no column {column}")
 }

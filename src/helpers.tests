@@ -15,8 +15,11 @@ pub fn date(text: Str) -> time.Date {
 pub const example_rules: Str = embed "../example/rules.csv"
 pub const rules_header = "rule,from,to,min_age,max_age,counts_toward,share,months\n"
 
+// The least that a table needs, for a test to add rows to.
+pub const least_rules = "{rules_header}compulsory,1961-04,,20,59,,,25\n"
+
 pub fn problem_lines(refused: sheet.Refused) -> List<Text> {
-  refused.problems.map(problem => "{problem.line}: {problem.message}")
+  refused.problems.map(problem => "{problem.describe().trim_prefix("line ")}")
 }
 
 // Each period is `kind,from,to,status`, with a kind from the example table.

@@ -68,7 +68,7 @@ fn load<T: Owned>(name: Str, path: Path, parse: fn(Str) -> T fails sheet.Refused
   }
 
   parse(text) catch refused {
-    messages = refused.problems.map(problem => "{name}: line {problem.line}: {problem.message}")
+    messages = refused.problems.map(problem => "{name}: {problem.describe()}")
     fail Stopped { exit_code: bad_data, messages }
   }
 }

@@ -88,6 +88,25 @@ fn lifetime(born: time.Date, rules: [Rule], today: time.Date) -> List<time.YearM
   born.year_month().through(last)
 }
 
+// Returns the first month, from `start` on, that has none of these rows at any age.
+fn first_without(rules: [Rule], start: time.YearMonth) -> time.YearMonth? {
+  var month = start
+  loop {
+    current = rules.filter(rule => rule.from <= month <= (rule.to else month))
+    if current.is_empty() { return month }
+    if current.any(rule => rule.to is none) { return none }
+    month = later(month, 1)
+  }
+}
+
+pub type Compulsion = unbroken | absent | leaves_out(time.YearMonth)
+
+pub fn compulsion(rules: [Rule]) -> Compulsion {
+  compulsory = rules.filter(rule => rule.says is :compulsory(_))
+  start = compulsory.map(rule => rule.from).min() else return :absent
+  if first_without(compulsory, start) is some(month) { :leaves_out(month) } else { :unbroken }
+}
+
 // A month that isn't over, in which a person could claim if they had that many months.
 pub data Chance { month: time.YearMonth, required: Int }
 

@@ -14,12 +14,13 @@ const ids: [Str] = ["7", "07", "10", "9", "A1", "a1", "甲"]
 const first_years = [0, 1896, 1996, 2020, 9960]
 
 // Every date in an office is in the ten years or so from `epoch`.
-type Maker { rng: random.Rng, epoch: time.YearMonth }
+type Maker { rng: random.Rng, epoch: time.YearMonth, allows_slips: Bool }
 
-pub fn made_from(seed: Int) -> Office {
+// With `allows_slips`, the office may be one that the program has to refuse.
+pub fn made_from(seed: Int, allows_slips: Bool = false) -> Office {
   var rng = random.new(seed)
   epoch = time.YearMonth { year: first_years[rng.below(first_years.size)], month: 1 }
-  var maker = Maker { rng, epoch }
+  var maker = Maker { rng, epoch, allows_slips }
   Office { rules: maker.rules(), people: maker.people(), today: maker.date(36, 96) }
 }
 
@@ -35,11 +36,18 @@ fn Maker.date(edit self, earliest: Int, latest: Int) -> time.Date {
 type Subject = requirement | payment | credit(Kind)
 
 fn Maker.rules(edit self) -> List<Rule> {
-  var rules = @schedule(:requirement) + @schedule(:payment)
+  var rules = @schedule(:requirement) + @payments()
   for kind in Kind.all { rules.append(@schedule(:credit(kind))) }
 
   @rng.shuffle(edit rules)
   rules
+}
+
+fn Maker.payments(edit self) -> List<Rule> {
+  loop {
+    rules = @schedule(:payment)
+    if @allows_slips or model.compulsion(rules) is :unbroken { return rules }
+  }
 }
 
 // Cuts time into eras and each era into bands of ages, and leaves a few of the pieces out.

@@ -32,9 +32,31 @@ const columns: [Str] = [
 ]
 
 pub fn parse(text: Str) -> Rules {
+  claim if succeeds { result.stays_compulsory() }
+
   var rules = Rules {}
   sheet.each_row(text, columns, row => rules.add_row(row))
+
+  // This waits until every row is good, since a bad one would look like a break.
+  rules.check_compulsory() catch mistake {
+    fail sheet.Refused { problems: [sheet.Problem { line: none, message: mistake.message }] }
+  }
+
   rules
+}
+
+fn Rules.check_compulsory(self) {
+  claim succeeds == @stays_compulsory()
+
+  compulsory = @contributions.rules.filter(rule => rule.value is :compulsory(_))
+  earliest = compulsory.min_by(rule => rule.scope.first)
+    else fail Mistake { message: "the table has no compulsory row" }
+  if schedule.first_left_out(compulsory, earliest.scope.first) is some(month) {
+    left_out = calendar.month_text(month)
+    fail Mistake {
+      message: "the compulsory rows leave out {left_out}, but must go on with no break and no end",
+    }
+  }
 }
 
 fn Rules.add_row(edit self, row: Row) {

@@ -1,4 +1,4 @@
-import ./helpers { example_rules, month, rules_header }
+import ./helpers { example_rules, least_rules, month, rules_header }
 
 fn problems(rows: Str) -> List<Text> {
   _ = parse(rules_header + rows) catch refused { return helpers.problem_lines(refused) }
@@ -25,7 +25,7 @@ test "a month can count toward eligibility, the amount, both or neither" {
     ("amount,1/4", Credit { share: credit.whole / 4 }),
     ("neither,", Credit {}),
   )
-  rules = parse("{rules_header}免除,2000-01,,,,{cells},")
+  rules = parse("{least_rules}免除,2000-01,,,,{cells},")
   expect rules.kinds.get("免除")?.credits.in_force(month("2000-01"), 0) == earned
 }
 
@@ -72,9 +72,19 @@ test "each sort of rule refuses a value in each column that it doesn't use" {
 }
 
 test "an empty age is no limit, even at the ends of the calendar" {
-  required = parse("{rules_header}required,0000-01,,,,,,120").required_months
+  required = parse("{least_rules}required,0000-01,,,,,,120").required_months
   judged = each(0, calendar.last_month)
   expect required.in_force(judged, calendar.age_in(judged, helpers.date("0000-01-01"))) == 120
+}
+
+test "a table's bad rows are reported without the break that they leave" {
+  expect problems("compulsory,1961-04,2027-03,20,59,,,25\ncompulsory,2027-04,,20,,,,25")
+    == ["3: max_age is empty"]
+}
+
+test "compulsory rows have to reach the end of the calendar" {
+  expect problems("compulsory,0000-01,9999-11,20,59,,,25") == [helpers.compulsory_break("9999-12")]
+  expect problems("compulsory,0000-01,9999-12,20,59,,,25") == []
 }
 
 type MonthOfYear = Int where 1 <= it <= 6

@@ -75,3 +75,23 @@ pub fn Schedule.in_force<T: Copy + Equal>(self, month: Int, age: Int) -> T? {
 
   (try @rules.first_where(rule => rule.scope.covers(month, age))).value
 }
+
+// Returns the first month, from `from` on, that none of the rules covers at any age.
+pub fn first_left_out<T>(rules: [Rule<T>], from: Month) -> Month? {
+  claim if result is some(month) {
+    month >= from and every rule in rules { month < rule.scope.first or rule.scope.last < month }
+  }
+
+  claim every month: Month {
+    if from <= month < (result else calendar.last_month + 1) {
+      any rule in rules { rule.scope.first <= month <= rule.scope.last }
+    }
+  }
+
+  var next: Month = from
+  while rules.first_where(rule => rule.scope.first <= next <= rule.scope.last) is some(covering) {
+    next = try Month.of(covering.scope.last + 1)
+  }
+
+  next
+}

@@ -7,7 +7,12 @@ import ./calendar { Month }
 // What is wrong with one row.
 pub data Mistake { message: Text }
 
-pub data Problem { line: Int, message: Text }
+// A problem with no line is about the file as a whole.
+pub data Problem { line: Int?, message: Text }
+
+pub fn Problem.describe(self) -> Text {
+  if @line is some(line) { "line {line}: {@message}" } else { @message }
+}
 
 // A file with any problem is refused as a whole.
 pub data Refused { problems: List<Problem> }

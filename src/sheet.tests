@@ -101,7 +101,7 @@ test "each row is handled, skipped or named, whatever rows are around it" (
   has_last_ending: Bool,
 ) {
   ending = if is_windows { "\r\n" } else { "\n" }
-  var text = "from,to,note", bad_lines = List<Int>()
+  var text = "from,to,note", bad_lines = List<Int?>()
   for sample in samples {
     text.add(ending)
     if sample.fate is :named { bad_lines.push(text.count("\n") + 1) }
@@ -110,7 +110,7 @@ test "each row is handled, skipped or named, whatever rows are around it" (
 
   if has_last_ending { text.add(ending) }
 
-  var handled = 0, named = List<Int>()
+  var handled = 0, named = List<Int?>()
   each_row(text, ["from", "to"], row => {
     _ = row.first_and_last()
     handled += 1

@@ -104,7 +104,7 @@ test "splitting a requirement into two rows changes nothing" {
 }
 
 test "a member with no requirement isn't guessed at" {
-  office_rules = rules.parse("{helpers.rules_header}required,1961-04,2026-12,65,,,,120")
+  office_rules = rules.parse("{helpers.least_rules}required,1961-04,2026-12,65,,,,120")
   expect assess(member_with("1950-04-02", []), month("2027-01"), office_rules) fails NoRequirement {
     id: "1",
   }
