@@ -42,3 +42,8 @@ pub fn no_rule_warning(members: Int) -> Text {
 pub fn compulsory_break(left_out: Str) -> Text {
   "the compulsory rows leave out {left_out}, but must go on with no break and no end"
 }
+
+pub fn voluntary_warning(left_out: Str) -> Text {
+  "Warning: the first month ahead that no voluntary row covers is {left_out}.\n"
+    + "Members who need such months may be out_of_reach, and off the contact list.\n"
+}

@@ -208,6 +208,27 @@ test "compulsory rows may come in any order" with scenarios {
   })
 }
 
+test "a voluntary scheme that ends is warned of, and taken at its word" with scenarios {
+  with_example(() => {
+    ended = helpers.example_rules
+      .replace("voluntary,1986-04,,", "voluntary,1986-04,2027-03,")
+      .replace("voluntary,1995-04,,", "voluntary,1995-04,2026-03,")
+    write_file("rules.csv", ended)
+    warning = helpers.voluntary_warning("2027-04")
+    list = """
+      rank  deadline    member  name       outlook             required  confirmed  repairable  spare  unverified
+         1  2027-01-31  1004    田中 美咲  needs_back_payment       120         90          25      9          12
+         2  2027-05-31  1003    高橋 健    needs_back_payment       120         78          21      8           0
+         3              1006    渡辺 和子  needs_verification       120         60           0    -60          60
+      """
+    expect ask("contacts") == CommandResult { stdout: "{list}\n", stderr: warning }
+    expect ask("members") is CommandResult { exit_code: 0, stderr, .. } and stderr == warning
+    expect ask("report") is CommandResult { exit_code: 0, stdout, stderr: "" }
+      and stdout.ends_with("\n{warning}\nContact list\n{list}\n")
+    expect ask("months 1005") is CommandResult { exit_code: 0, stderr: "", .. }
+  })
+}
+
 test "a gap is shown as repairable on its last day, and not on the next" with scenarios {
   with_example(() => {
     expect ask("months 1004", on: "2027-01-31").stdout.contains("2027-01-31")
