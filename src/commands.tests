@@ -88,8 +88,13 @@ fn to_contact(cases: [Case]) -> List<Case> {
     .sorted_by(case => case.sums.deadlines.is_empty())
 }
 
+fn voluntary_warning(office: Office) -> Text {
+  month = model.first_without_voluntary(office.rules, office.today) else return ""
+  helpers.voluntary_warning("{month}")
+}
+
 fn check_members(office: Office, cases: [Case]) {
-  rows = ask_for_table(office, "members")
+  rows = ask_for_table(office, "members", voluntary_warning(office))
   expect rows.size == cases.size
   for at, row in rows {
     for column, shown in row { expect (column, shown) == (column, cases[at].cell(column)) }
@@ -99,7 +104,7 @@ fn check_members(office: Office, cases: [Case]) {
 fn check_contacts(office: Office, cases: [Case]) {
   lacking_rule = cases.count(case => case.sums.lacking_rule > 0)
   warning = if lacking_rule > 0 { helpers.no_rule_warning(lacking_rule) } else { "" }
-  rows = ask_for_table(office, "contacts", warning)
+  rows = ask_for_table(office, "contacts", warning + voluntary_warning(office))
   listed = to_contact(cases)
   expect rows.size == listed.size
   for at, row in rows {
@@ -131,6 +136,10 @@ fn check_report(office: Office, cases: [Case]) {
 
   warned = number_after(report, "Warning: members with recorded months that no rule covers:")
   expect (warned else 0) == cases.count(case => case.sums.lacking_rule > 0)
+
+  warning = voluntary_warning(office)
+  expect report.contains(warning)
+  expect report.count("Warning:") == Int(warned is not none) + Int(not warning.is_empty())
 
   expect report.ends_with(
     if to_contact(cases).is_empty() {
@@ -255,7 +264,7 @@ test "what months prints adds up to what members prints" (seed: Int) with scenar
     person => not model.chances(person.born, office.rules, office.today).is_empty()
   )
   with_office(office, () => {
-    for at, totals in ask_for_table(office, "members") {
+    for at, totals in ask_for_table(office, "members", voluntary_warning(office)) {
       for (column, sum) in added_by_hand(ask_for_months(office, office.people[at])) {
         expect (column, text_at(totals, column)) == (column, sum)
       }
@@ -306,6 +315,14 @@ test "months agrees with the model on every month, under any table" (seed: Int) 
 fn features(office: Office) -> List<Text> {
   cases = cases_of(office) else return ["no requirement"]
   var found = List<Text>()
+  if model.first_without_voluntary(office.rules, office.today) is some(month) {
+    found.push(
+      if month == office.today.year_month() { "no voluntary now" } else { "voluntary ends" }
+    )
+  } else {
+    found.push("voluntary goes on")
+  }
+
   for case in cases {
     found.push(case.outlook())
     ahead = model.chances(case.person.born, office.rules, office.today)
@@ -343,6 +360,9 @@ test "each hard case is in at least one office in twenty" {
     "amount alone",
     "spare breaks a tie",
     "id breaks a tie",
+    "no voluntary now",
+    "voluntary ends",
+    "voluntary goes on",
   ]
   rare = (outlooks + others).filter(feature => found.count(office => office.has(feature)) < 10)
   expect rare == []

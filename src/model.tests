@@ -107,6 +107,10 @@ pub fn compulsion(rules: [Rule]) -> Compulsion {
   if first_without(compulsory, start) is some(month) { :leaves_out(month) } else { :unbroken }
 }
 
+pub fn first_without_voluntary(rules: [Rule], today: time.Date) -> time.YearMonth? {
+  first_without(rules.filter(rule => rule.says is :voluntary), today.year_month())
+}
+
 // A month that isn't over, in which a person could claim if they had that many months.
 pub data Chance { month: time.YearMonth, required: Int }
 
