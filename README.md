@@ -69,6 +69,8 @@ All are UTF-8 CSV with a header, as in [example/](example/). Other columns are i
 
 Ignoring ages, the `compulsory` rows together must cover every month from their earliest `from` on, with no end. They may come in any order. Otherwise the table is refused, and the first month that's left out is named. A table with no `compulsory` row is refused too. If it has bad rows, those alone are reported. Months before the earliest `compulsory` row are never gaps.
 
+A voluntary scheme may really end. If some month from the report's on has no `voluntary` row at any age, a warning names the first such month. `report` has it above the contact list, and `contacts` and `members` write it on standard error. It changes no figure, nor the exit code.
+
 [NOTES.md](NOTES.md) has the open questions and the finer rules.
 
 ## What's proved, and what's tested
@@ -82,6 +84,7 @@ Proved, for any rules and periods once they've been read:
 - Nobody is `out_of_reach` who could claim in any month to come, by paying all that can be paid and having every past period confirmed.
 - The totals by outlook count each member once, under their own outlook, and add up to the total below them.
 - The contact list holds each member with a `needs_` outlook once, and nobody else. It's in order of deadline, then of months to spare, then of id.
+- The month found for the `voluntary` warning is the first, from the report's on, with no such row, and none is found only if there's none.
 
 It's also proved that no report or table is printed until all three files have been read, nor if a row in one was found to be bad. No month is judged under a table whose compulsory months break off, and that check refuses no other table.
 

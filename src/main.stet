@@ -87,6 +87,10 @@ fn assess_all(members: Map<Text, Member>, now: Month, office_rules: Rules) -> Li
   }
 }
 
+fn warn(warning: Text?) {
+  if warning is some(text) { io.print_error(text) }
+}
+
 fn run(options: Options) {
   office_rules = load(options.rules.text(), options.rules.path(), text => rules.parse(text))
   var members =
@@ -100,13 +104,18 @@ fn run(options: Options) {
   today = options.on else calendar.date_in_japan(Clock.now())
   now = calendar.month_of(today)
   output = match options.command {
-    :report => report.text(assess_all(members, now, office_rules), today)
-    :members(layout) => layout.show(tables.members(assess_all(members, now, office_rules)))
+    :report => report.text(assess_all(members, now, office_rules), today, office_rules)
+    :members(layout) => {
+      standings = assess_all(members, now, office_rules)
+      warn(report.voluntary_warning(office_rules, now))
+      layout.show(tables.members(standings))
+    }
     :contacts(layout) => {
       standings = assess_all(members, now, office_rules)
 
       // A column wouldn't do, since a missing rule can be why a member isn't on the list.
-      if report.no_rule_warning(standings) is some(warning) { io.print_error(warning) }
+      warn(report.no_rule_warning(standings))
+      warn(report.voluntary_warning(office_rules, now))
       layout.show(tables.contact_list(contacts.ranked(standings)))
     }
     :months(id, layout) => {

@@ -1,11 +1,13 @@
 // The office's report: the members totaled by outlook, and then the contact list.
 
 import time
+import ./calendar { Month }
 import ./contacts
+import ./rules { Rules }
 import ./standing { Standing }
 import ./tables
 
-pub fn text(standings: [Standing], today: time.Date) -> Text {
+pub fn text(standings: [Standing], today: time.Date, office_rules: Rules) -> Text {
   var report = "Outlook on {today}\n{tables.outlooks(standings).aligned()}"
 
   unverified =
@@ -17,6 +19,9 @@ pub fn text(standings: [Standing], today: time.Date) -> Text {
   }
 
   if no_rule_warning(standings) is some(warning) { report.add("\n{warning}\n") }
+  if voluntary_warning(office_rules, calendar.month_of(today)) is some(warning) {
+    report.add("\n{warning}\n")
+  }
 
   ranked = contacts.ranked(standings)
   if ranked.is_empty() {
@@ -35,5 +40,14 @@ pub fn no_rule_warning(standings: [Standing]) -> Text? {
   """
     Warning: members with recorded months that no rule covers: {lacking_rule}
     Those records earned nothing. The members command shows whose they are, under no_rule.
+    """
+}
+
+pub fn voluntary_warning(office_rules: Rules, now: Month) -> Text? {
+  left_out = calendar.month_text(try office_rules.first_without_voluntary(now))
+
+  """
+    Warning: the first month ahead that no voluntary row covers is {left_out}.
+    Members who need such months may be out_of_reach, and off the contact list.
     """
 }

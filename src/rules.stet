@@ -59,6 +59,16 @@ fn Rules.check_compulsory(self) {
   }
 }
 
+// Returns the first month, from `now` on, that isn't voluntary at any age.
+pub fn Rules.first_without_voluntary(self, now: Month) -> Month? {
+  claim if result is some(month) { month >= now and not @is_voluntary_in(month) }
+  claim every month: Month {
+    if now <= month < (result else calendar.last_month + 1) { @is_voluntary_in(month) }
+  }
+
+  schedule.first_left_out(@contributions.rules.filter(rule => rule.value is :voluntary), now)
+}
+
 fn Rules.add_row(edit self, row: Row) {
   name = row.filled("rule")
   scope = read_scope(row)
@@ -137,5 +147,11 @@ pub spec fn Rules.stays_compulsory(self) -> Bool {
 spec fn Rules.is_compulsory_in(self, month: Int) -> Bool {
   any rule in @contributions.rules {
     rule.value is :compulsory(_) and rule.scope.first <= month <= rule.scope.last
+  }
+}
+
+spec fn Rules.is_voluntary_in(self, month: Int) -> Bool {
+  any rule in @contributions.rules {
+    rule.value is :voluntary and rule.scope.first <= month <= rule.scope.last
   }
 }
