@@ -47,3 +47,7 @@ pub fn voluntary_warning(left_out: Str) -> Text {
   "Warning: the first month ahead that no voluntary row covers is {left_out}.\n"
     + "Members who need such months may be out_of_reach, and off the contact list.\n"
 }
+
+pub fn unborn(born: Str, on: Str) -> Text {
+  "born must be on or before the report's date, {on}, not \"{born}\""
+}

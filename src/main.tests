@@ -102,6 +102,18 @@ test "without --on, a gap lapses at midnight in Japan" with scenarios {
   })
 }
 
+test "without --on, a member is accepted from the day of their birth in Japan" with scenarios {
+  with_example(() => {
+    write_file("members.csv", "member,name,born\n1,Ann,2027-04-02")
+    write_file("periods.csv", "member,kind,from,to,status")
+    midnight = helpers.date("2027-04-01").start_of_day() + 15h
+    scenarios.wait(midnight - 1m - Clock.now())
+    expect run_command("members {inputs}").exit_code == 1
+    scenarios.wait(2m)
+    expect run_command("members {inputs}").exit_code == 0
+  })
+}
+
 test "report warns of months that no rule covers" with scenarios {
   with_example(() => {
     write_file(
@@ -226,6 +238,26 @@ test "a voluntary scheme that ends is warned of, and taken at its word" with sce
     expect ask("report") is CommandResult { exit_code: 0, stdout, stderr: "" }
       and stdout.ends_with("\n{warning}\nContact list\n{list}\n")
     expect ask("months 1005") is CommandResult { exit_code: 0, stderr: "", .. }
+  })
+}
+
+test "a member born after the report's date is a bad row, like any other" with scenarios {
+  with_example(() => {
+    write_file(
+      "members.csv",
+      """
+        member,name,born
+        1004,Ann,2068-03-10
+        ,Ben,1970-01-01
+        2,Cy,2027-01-07
+        3,Di,2027-01-08
+        """,
+    )
+    expect_every_command_refuses("""
+      members.csv: line 2: {helpers.unborn("2068-03-10", on: "2027-01-07")}
+      members.csv: line 3: member is empty
+      members.csv: line 5: {helpers.unborn("2027-01-08", on: "2027-01-07")}
+      """)
   })
 }
 
