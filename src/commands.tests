@@ -178,8 +178,19 @@ fn refusal(office: Office) -> Text {
   match model.compulsion(office.rules) {
     :absent => "rules.csv: the table has no compulsory row\n"
     :leaves_out(month) => "rules.csv: {helpers.compulsory_break("{month}")}\n"
-    :unbroken => ""
+    :unbroken => unborn_rows(office)
   }
+}
+
+fn unborn_rows(office: Office) -> Text {
+  var messages = ""
+  for at, person in office.people {
+    if person.born <= office.today { continue }
+    message = helpers.unborn("{person.born}", on: "{office.today}")
+    messages.add("members.csv: line {at + 2}: {message}\n")
+  }
+
+  messages
 }
 
 test "every command refuses an office with a slip" (seed: Int) with scenarios {

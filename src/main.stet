@@ -57,6 +57,9 @@ claim never uses Stdout except [io.with_stdout, cli.read, cli.report]
 // No month is judged under a table whose compulsory months break off.
 claim before history.of(_, _, office_rules) { office_rules.stays_compulsory() }
 
+// Nor is one judged for a member who was born after the report's month.
+claim before history.of(member, now, _) { calendar.month_of(member.born) <= now }
+
 fn load<T: Owned>(name: Str, path: Path, parse: fn(Str) -> T fails sheet.Refused) -> T {
   contents = io.read(path) catch e {
     fail Stopped { exit_code: bad_request, messages: ["{name}: {e.reason}"] }
