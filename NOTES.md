@@ -3,8 +3,7 @@
 ## Open questions
 SPEC.md is a brief, so these were decided without the office.
 
-1. **Should a member who is born after the report's date be refused?** They aren't, so that a report can be run for a past date. So mistyping 1968 as 2068 makes a member with no periods `on_track`.
-2. **Do the office's cells ever have line breaks?** They may, as CSV allows. So two rows with a lone `"` as their note, such as a ditto mark typed in a text editor, are read as one row, and the second and any between are lost with no warning. Refusing line breaks would catch that.
+1. **Do the office's cells ever have line breaks?** They may, as CSV allows. So two rows with a lone `"` as their note, such as a ditto mark typed in a text editor, are read as one row, and the second and any between are lost with no warning. Refusing line breaks would catch that.
 
 ## What must always hold
 1. A calendar month counts at most once, whatever records overlap it.
@@ -13,7 +12,7 @@ SPEC.md is a brief, so these were decided without the office.
 4. An unverified period never changes a confirmed total, and never hides a deadline.
 5. Everyone who is heading to fall short and can still avoid it is on the contact list, once, with the nearest deadline first.
 6. No report is made from input that was only partly understood.
-7. No report is made from a table whose compulsory months break off.
+7. No report is made from a table whose compulsory months break off, or for someone who isn't born yet.
 
 ## Other rules
 - A month earns nothing until it's over. The report's own month is a month ahead, even if it's prepaid or inside a period with no end. So prepaid months, and those of a job that goes on, count only once they're over.

@@ -24,7 +24,7 @@ pub fn problem_lines(refused: sheet.Refused) -> List<Text> {
 
 // Each period is `kind,from,to,status`, with a kind from the example table.
 pub fn member_with(born: Str, periods: [Str], id: Str = "1") -> Member {
-  var members = records.parse_members("member,name,born\n{id},Ann,{born}")
+  var members = records.parse_members("member,name,born\n{id},Ann,{born}", date(born))
   rows = periods.map(period => "{id},{period}\n").join("")
   records.add_periods(
     edit members,

@@ -77,6 +77,8 @@ fn load<T: Owned>(name: Str, path: Path, parse: fn(Str) -> T fails sheet.Refused
 }
 
 fn assess_all(members: Map<Text, Member>, now: Month, office_rules: Rules) -> List<Standing> {
+  proved require every member in members.values() { calendar.month_of(member.born) <= now }
+
   // Each member has one standing, and it's their own.
   claim if succeeds {
     result.size == members.size and every at, member in members.values() {
@@ -95,16 +97,16 @@ fn warn(warning: Text?) {
 }
 
 fn run(options: Options) {
+  today = options.on else calendar.date_in_japan(Clock.now())
   office_rules = load(options.rules.text(), options.rules.path(), text => rules.parse(text))
   var members =
-    load(options.members.text(), options.members.path(), text => records.parse_members(text))
+    load(options.members.text(), options.members.path(), text => records.parse_members(text, today))
   load(
     options.periods.text(),
     options.periods.path(),
     text => records.add_periods(edit members, text, office_rules),
   )
 
-  today = options.on else calendar.date_in_japan(Clock.now())
   now = calendar.month_of(today)
   output = match options.command {
     :report => report.text(assess_all(members, now, office_rules), today, office_rules)

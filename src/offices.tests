@@ -21,7 +21,20 @@ pub fn made_from(seed: Int, allows_slips: Bool = false) -> Office {
   var rng = random.new(seed)
   epoch = time.YearMonth { year: first_years[rng.below(first_years.size)], month: 1 }
   var maker = Maker { rng, epoch, allows_slips }
-  Office { rules: maker.rules(), people: maker.people(), today: maker.date(36, 96) }
+  rules = maker.rules()
+  people = maker.people()
+  Office { rules, people, today: maker.today(people) }
+}
+
+fn Maker.today(edit self, people: [Person]) -> time.Date {
+  if @allows_slips { return @date(24, 60) }
+
+  var today = @date(36, 96)
+  for person in people {
+    if person.born > today { today = person.born }
+  }
+
+  today
 }
 
 fn Maker.month(edit self, earliest: Int, latest: Int) -> time.YearMonth {

@@ -18,7 +18,11 @@ pub fn Period.covers(self, month: Int) -> Bool { @first <= month <= @last }
 pub data Member { id: Text, name: Text, born: time.Date, periods: List<Period> = [] }
 
 // Returns the members by id, in the file's order, and with no periods yet.
-pub fn parse_members(text: Str) -> Map<Text, Member> {
+pub fn parse_members(text: Str, today: time.Date) -> Map<Text, Member> {
+  claim if succeeds {
+    every _, member in result { member.born <= today }
+  }
+
   var members = Map<Text, Member>()
   sheet.each_row(text, ["member", "name", "born"], row => {
     id = row.filled("member")
@@ -26,6 +30,10 @@ pub fn parse_members(text: Str) -> Map<Text, Member> {
 
     born =
       time.Date.parse(row.cell("born")) else fail row.expected("born", "a date such as 1970-04-02")
+    if born > today {
+      fail row.expected("born", "on or before the report's date, {today}")
+    }
+
     members[id] = Member { id, name: row.cell("name"), born }
   })
 
@@ -33,6 +41,8 @@ pub fn parse_members(text: Str) -> Map<Text, Member> {
 }
 
 pub fn add_periods(edit members: Map<Text, Member>, text: Str, office_rules: Rules) {
+  claim every id, member in members { (old members).get(id)?.born == member.born }
+
   sheet.each_row(text, ["member", "kind", "from", "to", "status"], row => {
     edit member =
       members.get(row.cell("member")) else fail row.expected("member", "in the list of members")
