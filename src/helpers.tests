@@ -51,3 +51,5 @@ pub fn voluntary_warning(left_out: Str) -> Text {
 pub fn unborn(born: Str, on: Str) -> Text {
   "born must be on or before the report's date, {on}, not \"{born}\""
 }
+
+pub const line_break = "a cell has a line break in it, perhaps after a lone quote mark"

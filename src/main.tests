@@ -261,6 +261,48 @@ test "a member born after the report's date is a bad row, like any other" with s
   })
 }
 
+test "ditto marks can't swallow a row of any file" with scenarios {
+  (file, header, first, second) = each(
+    (
+      "periods.csv",
+      "member,kind,from,to,status",
+      "1007,self_paid,1990-01,1994-12,confirmed",
+      "1007,self_paid,1995-01,1999-12,confirmed",
+    ),
+    ("members.csv", "member,name,born", "1,Ann,1958-02-25", "2,Ben,1958-02-25"),
+    (
+      "rules.csv",
+      helpers.rules_header.trim(),
+      "compulsory,1961-04,,20,59,,,25",
+      "voluntary,1986-04,,60,69,,,",
+    ),
+  )
+  with_example(() => {
+    write_file(file, "{header},note\n{first},\"\n{second},\"\n")
+    expect_every_command_refuses("{file}: line 2: {helpers.line_break}")
+  })
+}
+
+test "quoted commas, doubled quotes and CRLF are accepted, and so is a newborn" with scenarios {
+  with_example(() => {
+    write_file(
+      "members.csv",
+      "member,name,born\r\n1,\"Yamamoto, S\",1958-02-25\r\n2,Sato,2027-01-07\r\n",
+    )
+    write_file(
+      "periods.csv",
+      "member,kind,from,to,status,note\r\n"
+        + "1,self_paid,1990-01,1994-12,confirmed,\"paid, in cash\"\r\n"
+        + "1,self_paid,1995-01,1999-12,confirmed,\"\"\"\"\r\n",
+    )
+    expect ask("members") == printed("""
+      member  name         outlook    required  confirmed  amount  unverified  unverified_amount  lapsed  repairable  deadline  compulsory_ahead  voluntary_ahead  no_rule
+      1       Yamamoto, S  qualified       120        120  120.00           0               0.00     360           0                           0               13        0
+      2       Sato         on_track        120          0    0.00           0               0.00       0           0                         480              120        0
+      """)
+  })
+}
+
 test "a gap is shown as repairable on its last day, and not on the next" with scenarios {
   with_example(() => {
     expect ask("months 1004", on: "2027-01-31").stdout.contains("2027-01-31")
