@@ -29,6 +29,7 @@ test "a bad header is the only problem, since no row can be read without it" {
   expect problems("\nfrom,until\nx,") == ["2: the header lacks to"]
   expect problems("from,to, to\nx,,") == ["1: {csv.ErrorKind.duplicate_column.message()}"]
   expect problems("from,t\"o\nx,") == ["1: {csv.ErrorKind.bare_quote.message()}"]
+  expect problems("from,to,\"\nx,,\"\nx,,") == ["1: {helpers.line_break}"]
 }
 
 test "any number of columns may have no name" {
@@ -83,7 +84,6 @@ type Fate = handled | skipped | named
 table Sample   | fate: Fate | cells: Str {
   plain        | :handled   | "2020-01,,"
   quoted       | :handled   | "\"2020-01\",,\"a, \"\"b\"\"\""
-  two_lines    | :handled   | "2020-01,,\"a\nb\""
   empty        | :skipped   | ""
   blank        | :skipped   | ", ,"
   bad_month    | :named     | "x,,"
@@ -93,6 +93,10 @@ table Sample   | fate: Fate | cells: Str {
   after_quote  | :named     | "2020-01,,\"a\"b"
   open_quote   | :named     | "2020-01,,\"a"
   stray_return | :named     | "2020-01,,a\rb"
+  two_lines    | :named     | "2020-01,,\"a\nb\""
+  inner_return | :named     | "2020-01,,\"a\rb\""
+  padded_month | :named     | "\"2020-01\r\n\",,"
+  only_a_break | :named     | ",,\" \n\""
 }
 
 test "each row is handled, skipped or named, whatever rows are around it" (
@@ -120,4 +124,26 @@ test "each row is handled, skipped or named, whatever rows are around it" (
 
   expect named == bad_lines
   expect handled == samples.count(sample => sample.fate is :handled)
+}
+
+table Note   | is_whole: Bool | written: Str {
+  word       | true           | "a"
+  with_comma | true           | `"a, b"`
+  doubled    | true           | `""""`
+  ditto      | false          | `"`
+  opening    | false          | `"a`
+  closing    | false          | `a"`
+}
+
+test "in an accepted file, each line below the header is a row of its own" {
+  notes = [each(Note.all), each(Note.all), each(Note.all), each(Note.all)]
+  starts: [Str] = ["from,to", "0000-01,0000-01", "0000-02,0000-02", "0000-03,0000-03"]
+  lines = List.filled_by(notes.size, at => "{starts[at]},{notes[at].written}")
+  for ending in ["\n", "\r\n", "\n\n"] {
+    if notes.all(note => note.is_whole) {
+      expect spans(lines.join(ending)) == [(0, 0), (1, 1), (2, 2)]
+    } else {
+      expect spans(lines.join(ending)) fails Refused { .. }
+    }
+  }
 }
