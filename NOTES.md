@@ -1,9 +1,7 @@
 # Notes
 
 ## Open questions
-SPEC.md is a brief, so these were decided without the office.
-
-1. **Do the office's cells ever have line breaks?** They may, as CSV allows. So two rows with a lone `"` as their note, such as a ditto mark typed in a text editor, are read as one row, and the second and any between are lost with no warning. Refusing line breaks would catch that.
+None.
 
 ## What must always hold
 1. A calendar month counts at most once, whatever records overlap it.
@@ -13,6 +11,7 @@ SPEC.md is a brief, so these were decided without the office.
 5. Everyone who is heading to fall short and can still avoid it is on the contact list, once, with the nearest deadline first.
 6. No report is made from input that was only partly understood.
 7. No report is made from a table whose compulsory months break off, or for someone who isn't born yet.
+8. In an accepted file, each line after the header that isn't blank is read as one row of its own.
 
 ## Other rules
 - A month earns nothing until it's over. The report's own month is a month ahead, even if it's prepaid or inside a period with no end. So prepaid months, and those of a job that goes on, count only once they're over.
@@ -30,6 +29,7 @@ SPEC.md is a brief, so these were decided without the office.
 - Paying for a compulsory or voluntary month makes it count toward eligibility, even at an age when no kind of period counts.
 - The amount is in months, rounded down to two places when shown. It isn't capped at a full pension, or turned into yen.
 - A period is refused if it begins before its member's month of birth, or names a member or a kind that isn't listed. So is a rule with a value in a column that it doesn't use.
+- A line break in a cell is an LF or a CR, even at the cell's edge. A row of blank cells is skipped, unless it has one.
 - A header is refused if it repeats a column that's read.
 - A bad row is named once, by the line that it starts on, and later rows aren't compared with it. If a file has a bad header or isn't UTF-8, that alone is reported.
 - Ids are compared as text, so 07 and 7 are different members. The id settles the last ties on the contact list.

@@ -56,6 +56,8 @@ It exits with 1 for bad data, naming each bad row of the first bad file, with 2 
 ## The files
 All are UTF-8 CSV with a header, as in [example/](example/). Other columns are ignored. `from` and `to` are months such as 2027-01, both included, and an empty `to` has no end.
 
+A row or header with a line break inside any cell, read or not, is bad, and is named by the line that it starts on. That catches a lone `"` used as a ditto mark. Quoted commas, doubled quotes and CRLF line ends are accepted.
+
 - **Members:** `member,name,born`. A member born after the report's date is a bad row. Birth on that very date is accepted.
 - **Periods:** `member,kind,from,to,status`. The status is `confirmed` or `unverified`. Periods may overlap.
 - **Rules:** `rule,from,to,min_age,max_age,counts_toward,share,months`. A row holds for those months and ages, and an empty age is no limit. Two rows on one subject can't share a month and an age. The example is an illustration, so supply the office's own.
@@ -89,7 +91,7 @@ Proved, for any rules and periods once they've been read:
 It's also proved that no report or table is printed until all three files have been read, nor if a row in one was found to be bad. No month is judged under a table whose compulsory months break off, and that check refuses no other table. No accepted member was born after the date that their file is checked against, and no month is judged for one born after the report's month.
 
 The proofs don't rule out a panic, and these are only tested:
-- Turning the files' text into rules, members and periods, which includes finding and naming the bad rows.
+- Turning the files' text into rules, members and periods, which includes finding and naming the bad rows, and reading each line as a row of its own.
 - Today's date in Japan, and the last day of a deadline's month.
 - That each command passes on the right date and members, and prints the right cells, warnings and exit code.
 

@@ -123,13 +123,25 @@ fn Source.new(text: Str) -> Source {
 fn Source.next(edit self) -> Bool {
   while @read_line() is some(outcome) {
     match outcome {
-      :row => return true
+      :row => {
+        check_one_line(@reader.row)
+        return true
+      }
       :invalid(kind) => fail bad_csv(kind)
       :need_input => {}
     }
   }
 
   false
+}
+
+const line_breaks = ascii_set("\r\n")
+
+// CSV allows a line break inside quotes, but then two ditto marks would swallow the rows between.
+fn check_one_line(cells: [Text]) {
+  if cells.any(cell => cell.find_in(line_breaks) is not none) {
+    fail Mistake { message: "a cell has a line break in it, perhaps after a lone quote mark" }
+  }
 }
 
 fn Source.read_line(edit self) -> csv.LineResult? {
