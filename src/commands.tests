@@ -205,6 +205,12 @@ test "every command refuses an office with a slip" (seed: Int) with scenarios {
   })
 }
 
+test "each slip is in at least one in twenty of the offices that may have one" {
+  said = List.filled_by(200, seed => refusal(offices.made_from(seed, allows_slips: true)))
+  slip = each("no compulsory row", "leave out", "born must be")
+  expect said.count(messages => messages.contains(slip)) >= 10
+}
+
 fn text_at(row: Row, column: Str) -> Text {
   row.get(column) else panic("there's no column {column}")
 }
