@@ -1,7 +1,8 @@
 # Notes
 
 ## Open questions
-None.
+1. **Should compulsory months that break off for just some ages be warned of?** The check ignores ages, so they aren't. If the example's row is split at 40, and the older half ends in 2024-03, members 1003 and 1004 lose their deadlines without a word. The `voluntary` warning ignores ages too.
+2. **Should `compulsory` rows that begin after the report's month be warned of?** Earlier months are never gaps, so they aren't. If the example's 1961-04 is mistyped as 2061-04, nobody has a deadline.
 
 ## What must always hold
 1. A calendar month counts at most once, whatever records overlap it.

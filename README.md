@@ -71,7 +71,7 @@ A row or header with a line break inside any cell, read or not, is bad, and is n
 
 Ignoring ages, the `compulsory` rows together must cover every month from their earliest `from` on, with no end. They may come in any order. Otherwise the table is refused, and the first month that's left out is named. A table with no `compulsory` row is refused too. If it has bad rows, those alone are reported. Months before the earliest `compulsory` row are never gaps.
 
-A voluntary scheme may really end. If some month from the report's on has no `voluntary` row at any age, a warning names the first such month. `report` has it above the contact list, and `contacts` and `members` write it on standard error. It changes no figure, nor the exit code.
+A voluntary scheme may really end. If some month from the report's on has no `voluntary` row at any age, a warning names the first such month. `report` has it above the contact list, and `contacts` and `members` write it on standard error. The warning itself changes no figure, nor the exit code.
 
 [NOTES.md](NOTES.md) has the open questions and the finer rules.
 
@@ -92,7 +92,8 @@ It's also proved that no report or table is printed until all three files have b
 
 The proofs don't rule out a panic, and these are only tested:
 - Turning the files' text into rules, members and periods, which includes finding and naming the bad rows, and reading each line as a row of its own.
+- Which month is named when a table is refused.
 - Today's date in Japan, and the last day of a deadline's month.
 - That each command passes on the right date and members, and prints the right cells, warnings and exit code.
 
-To test what's printed, all four commands are run on made-up offices and compared with an independent model. Their tables have windows and requirements that change, and kinds that count in each of the four ways. What `months` prints is also added up, and compared with what `members` prints. Those members' lives last a few years, so full-length histories are compared with the model separately, under the example table.
+To test what's printed, all four commands are run on made-up offices and compared with an independent model. Their tables have windows and requirements that change, and kinds that count in each of the four ways. What `months` prints is also added up, and compared with what `members` prints. Other offices have a break in their compulsory months or an unborn member, and every command has to refuse those. The made-up lives last a few years, so full-length histories are compared with the model separately, under the example table.
