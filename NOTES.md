@@ -1,8 +1,7 @@
 # Notes
 
 ## Open questions
-1. **Should compulsory months that break off for just some ages be warned of?** The check ignores ages, so they aren't. If the example's row is split at 40, and the older half ends in 2024-03, members 1003 and 1004 lose their deadlines without a word. The `voluntary` warning ignores ages too.
-2. **Should `compulsory` rows that begin after the report's month be warned of?** Earlier months are never gaps, so they aren't. If the example's 1961-04 is mistyped as 2061-04, nobody has a deadline.
+1. **Should a `needs_verification` member's plan keep a gap in reserve?** It uses up `verify` first, as the ticket says, so it may ask for no payment while repairable gaps lapse. If only some of the periods are then confirmed, those gaps may be missed. `contacts`, `members` and `months` still show their deadlines.
 
 ## What must always hold
 1. A calendar month counts at most once, whatever records overlap it.
@@ -13,6 +12,9 @@
 6. No report is made from input that was only partly understood.
 7. No report is made from a table whose compulsory months break off, or for someone who isn't born yet.
 8. In an accepted file, each line after the header that isn't blank is read as one row of its own.
+9. A member who carries out their plan has enough months to claim in `claim_from`. The plan holds exactly `lacking` different months, none already confirmed, and no payment whose date has passed.
+10. With the plan's `verify` and `prepaid` months, starting to pay on `last_chance` can still reach `required`, and starting a day later can't.
+11. Only a `needs_verification` member's plan relies on an unverified period, and nobody is asked to pay for a prepaid month.
 
 ## Other rules
 - A month earns nothing until it's over. The report's own month is a month ahead, even if it's prepaid or inside a period with no end. So prepaid months, and those of a job that goes on, count only once they're over.
@@ -20,11 +22,15 @@
 - An age is reached on the day before the birthday, and a month is judged by the age at its end. No rule covers a month that ended before the member was born.
 - Where records overlap, eligibility and the share of the amount may come from different ones.
 - Months ahead exist only where the table has a `compulsory` or `voluntary` row for the member's age.
-- The calendar ends with 9999-12, so a `to` of that month is the same as no end.
+- Compulsory rows that stop for only some ages, or that begin after the report's month, are accepted without a warning, since the law could do either.
+- The calendar ends with 9999-12, so a `to` of that month is the same as no end, and such a period is never `prepaid`.
 - A member can claim in any month, from the report's on, in which a `required` row covers their age. If there's none, the run stops with 1, except for `months`, which needs none.
 - A member is held to the first requirement that they can still meet, if need be by having periods confirmed, or else just to the first. Their outlook and `spare` leave out months that won't be over while they can still claim with that number.
 - Qualified and on-track members stay off the contact list, even with a repairable gap or no months yet.
 - A month with only an unverified record stays a gap until the record is confirmed.
+- A plan takes gaps in the order of their own deadlines, even where the end of a requirement gives several the same `pay_by`.
+- Any number of months can be paid on one day, so `last_chance` is always some month's `pay_by`.
+- `claim_from` supposes that the payments have been made by then, though a `pay_by` may be later.
 - Topping up an exempt month (追納) isn't a repair, so its deadline isn't shown.
 - A recorded month that no rule covers earns nothing from that record. The run goes on, and warns.
 - Paying for a compulsory or voluntary month makes it count toward eligibility, even at an age when no kind of period counts.
@@ -33,4 +39,4 @@
 - A line break in a cell is an LF or a CR, even at the cell's edge. A row of blank cells is skipped, unless it has one.
 - A header is refused if it repeats a column that's read.
 - A bad row is named once, by the line that it starts on, and later rows aren't compared with it. If a file has a bad header or isn't UTF-8, that alone is reported.
-- Ids are compared as text, so 07 and 7 are different members. The id settles the last ties on the contact list.
+- Ids are compared as text, so 07 and 7 are different members. The id settles the last ties on the contact list, and in `plans`.
