@@ -122,7 +122,7 @@ pub fn assess(member: Member, now: Month, office_rules: Rules) -> Standing {
     result.totals.repairable == months.count(month => month.payment is :repairable(_))
       and result.totals.lapsed == months.count(month => month.payment is :lapsed(_))
       and result.totals.compulsory_ahead
-        == months.count(month => month.payment is :compulsory_ahead)
+        == months.count(month => month.payment is :compulsory_ahead(_))
       and result.totals.voluntary_ahead == months.count(month => month.payment is :voluntary_ahead)
       and result.totals.lacking_rule == months.count(month => month.earned.lacks_rule)
   }
@@ -272,7 +272,7 @@ fn add_up(months: [Verdict]) -> Totals {
     amount: months.sum(month => Int(month.earned.confirmed.share)),
     repairable: months.count(month => month.payment is :repairable(_)),
     lapsed: months.count(month => month.payment is :lapsed(_)),
-    compulsory_ahead: months.count(month => month.payment is :compulsory_ahead),
+    compulsory_ahead: months.count(month => month.payment is :compulsory_ahead(_)),
     voluntary_ahead: months.count(month => month.payment is :voluntary_ahead),
     unverified: months.count(month => month.awaits_verification()),
     unverified_amount: months.sum(
@@ -340,7 +340,7 @@ spec fn is_consistent(month: Verdict) -> Bool {
     month.payment is :not_due
   } else {
     not (month.earned.if_verified.is_qualifying
-      and month.payment is :compulsory_ahead | :voluntary_ahead)
+      and month.payment is :compulsory_ahead(_) | :voluntary_ahead)
   }
 }
 
@@ -349,7 +349,7 @@ spec fn is_kept_if_verified(month: Verdict) -> Bool {
 }
 
 spec fn counts_by_paying_on(month: Verdict) -> Bool {
-  month.earned.confirmed.is_qualifying or month.payment is :compulsory_ahead
+  month.earned.confirmed.is_qualifying or month.payment is :compulsory_ahead(_)
 }
 
 spec fn counts_by_back_paying(month: Verdict) -> Bool {
@@ -363,5 +363,5 @@ spec fn counts_by_paying_all(month: Verdict) -> Bool {
 spec fn could_count(month: Verdict) -> Bool {
   month.earned.confirmed.is_qualifying
     or month.earned.if_verified.is_qualifying
-    or month.payment is :repairable(_) | :compulsory_ahead | :voluntary_ahead
+    or month.payment is :repairable(_) | :compulsory_ahead(_) | :voluntary_ahead
 }

@@ -196,9 +196,9 @@ fn deadline_cell(deadline: Int?) -> Text {
 }
 
 table payment_name(payment: Payment) -> Str {
-  :not_due          => ""
-  :repairable(_)    => "repairable"
-  :lapsed(_)        => "lapsed"
-  :compulsory_ahead => "compulsory_ahead"
-  :voluntary_ahead  => "voluntary_ahead"
+  :not_due             => ""
+  :repairable(_)       => "repairable"
+  :lapsed(_)           => "lapsed"
+  :compulsory_ahead(_) => "compulsory_ahead"
+  :voluntary_ahead     => "voluntary_ahead"
 }

@@ -11,7 +11,7 @@ pub type Payment =
   | not_due
   | repairable(deadline: Int)
   | lapsed(deadline: Int)
-  | compulsory_ahead
+  | compulsory_ahead(deadline: Int)
   | voluntary_ahead
 
 // What a month's records earn. `lacks_rule` says that the table has no rule for one of them.
@@ -58,8 +58,12 @@ pub fn judge(member: Member, month: Month, now: Month, office_rules: Rules) -> V
   claim (result.payment is :lapsed(_))
     == (rule_then is some(:compulsory(window)) and is_gap and month + window < now)
 
-  claim (result.payment is :compulsory_ahead)
+  claim (result.payment is :compulsory_ahead(_))
     == (month >= now and rule_then is some(:compulsory(_)))
+  claim if result.payment is :compulsory_ahead(deadline) {
+    rule_then is some(:compulsory(window)) and deadline == month + window
+  }
+
   claim (result.payment is :voluntary_ahead) == (month >= now and rule_then is some(:voluntary))
 
   // Verifying a record never takes anything away.
@@ -114,7 +118,7 @@ fn payment_for(contribution: Contribution?, month: Month, now: Month) -> Payment
     :compulsory(back_pay_months) => {
       deadline = month + back_pay_months
       if month >= now {
-        :compulsory_ahead
+        :compulsory_ahead(deadline)
       } else if deadline >= now {
         :repairable(deadline)
       } else {

@@ -61,7 +61,7 @@ test "an unverified record earns nothing confirmed, and leaves the deadline in v
 test "a month that isn't over earns nothing yet" {
   employed: [Str] = ["employment,2020-01,9999-12,confirmed"]
   expect verdict_for("2027-01", employed)
-    == Verdict { earned: Earned {}, payment: :compulsory_ahead }
+    == Verdict { earned: Earned {}, payment: :compulsory_ahead(month("2029-02")) }
   expect verdict_for("2030-04", employed).payment == :voluntary_ahead
   expect verdict_for("2040-04", employed).payment == :not_due
 }
