@@ -1,0 +1,71 @@
+import ./helpers { example_rules, member_with, month }
+
+fn plan_for(born: Str, periods: [Str], table_text: Str = example_rules) -> Plan? {
+  office_rules = rules.parse(table_text)
+  member = member_with(born, periods)
+  now = month("2027-01")
+  of(member, standing.assess(member, now, office_rules), now, office_rules)
+}
+
+// Each month of the plan, as its step and then its `pay_by`, if it has one.
+fn entries_for(born: Str, periods: [Str], table_text: Str = example_rules) -> List<Text> {
+  found = plan_for(born, periods, table_text) else panic("this member has a plan")
+  found.entries.map(entry => {
+    pay_by = entry.pay_by.map(last => " {calendar.month_text(last)}") else ""
+    "{calendar.month_text(entry.month)} {entry.step}{pay_by}"
+  })
+}
+
+test "the qualified and those out of reach have no plan" {
+  expect plan_for("1960-04-20", ["employment,1990-01,1999-12,confirmed"]) is none
+  expect plan_for("1958-02-25", ["self_paid,1990-01,1992-12,confirmed"]) is none
+}
+
+// This member has two compulsory months ahead, two gaps to pay for and a prepaid voluntary month.
+test "each step is used up before the next" {
+  periods: [Str] = [
+    "self_paid,2024-12,2026-10,confirmed",
+    "self_paid,2027-04,2027-04,confirmed",
+    "employment,2001-01,2001-12,unverified",
+  ]
+  in_turn: List<Text> = [
+    "2027-04 prepaid",
+    "2027-01 compulsory 2029-02",
+    "2027-02 compulsory 2029-03",
+    "2026-11 back_pay 2028-12",
+    "2026-12 back_pay 2029-01",
+    "2027-03 voluntary 2027-03",
+    "2027-05 voluntary 2027-05",
+  ]
+  lacking = each(1..=7)
+  expect entries_for("1967-03-10", periods, example_rules.replace(",120,", ",{23 + lacking},"))
+    == in_turn[..lacking].sorted()
+}
+
+test "a month is prepaid only by a confirmed period with an end, that counts" {
+  (period, entry) = each(
+    ("self_paid,2027-01,2027-01,confirmed", "2027-01 prepaid"),
+    ("student_deferral,2026-12,9999-11,confirmed", "2027-01 prepaid"),
+    ("self_paid,2027-01,2027-01,unverified", "2027-01 compulsory 2029-02"),
+    ("self_paid,2027-01,,confirmed", "2027-01 compulsory 2029-02"),
+    ("self_paid,2027-01,9999-12,confirmed", "2027-01 compulsory 2029-02"),
+    ("unpaid,2027-01,2027-01,confirmed", "2027-01 compulsory 2029-02"),
+  )
+  expect entries_for("1997-06-02", [period])[0] == entry
+}
+
+test "an unverified month that can still be paid is a payment, with its deadline" {
+  // This member has no months ahead, since they turned 60 in 2025-02 and nothing is voluntary.
+  table_text = "{helpers.least_rules}required,1961-04,,65,,,,3"
+  expect entries_for("1965-02-10", ["self_paid,2024-11,2024-12,unverified"], table_text)
+    == ["2024-11 verify", "2024-12 back_pay 2027-01", "2025-01 back_pay 2027-02"]
+}
+
+test "gaps are taken by their own deadlines, even when their pay_by is the same" {
+  table_text = """
+    {helpers.rules_header}required,1961-04,2027-01,60,,,,1
+    compulsory,2026-01,2026-11,20,59,,,25
+    compulsory,2026-12,,20,59,,,2
+    """
+  expect entries_for("1967-01-10", [], table_text) == ["2026-12 back_pay 2027-01"]
+}
