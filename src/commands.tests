@@ -199,7 +199,8 @@ test "every command refuses an office with a slip" (seed: Int) with scenarios {
   if stderr.is_empty() { return }
 
   with_office(office, () => {
-    for command in ["report", "contacts", "members", "months {office.people[0].id}"] {
+    id = office.people[0].id
+    for command in ["report", "contacts", "members", "months {id}", "plan {id}"] {
       expect ask(office, command) == CommandResult { exit_code: 1, stderr }
     }
   })

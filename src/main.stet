@@ -7,6 +7,7 @@ import time
 import ./calendar { Month }
 import ./contacts
 import ./history
+import ./plan
 import ./records { Member }
 import ./report
 import ./rules { Rules }
@@ -28,6 +29,7 @@ type Command =
   | contacts(Layout)  // list the members who could still avoid falling short, by deadline
   | members(Layout)  // give every member's totals
   | months(member: Text, Layout)  // show how each month of one member's history counts
+  | plan(member: Text, Layout)  // show which months one member must pay for, and by when
 
 data Layout {
   csv: Bool,  // write CSV for a spreadsheet
@@ -86,14 +88,29 @@ fn assess_all(members: Map<Text, Member>, now: Month, office_rules: Rules) -> Li
     }
   }
 
-  members.map((_, member) => standing.assess(member, now, office_rules)) catch e {
+  members.map((_, member) => assess_one(member, now, office_rules))
+}
+
+fn assess_one(member: Member, now: Month, office_rules: Rules) -> Standing {
+  standing.assess(member, now, office_rules) catch e {
     message = "the rule table has no required rule for member \"{e.id}\", now or later"
     fail Stopped { exit_code: bad_data, messages: [message] }
   }
 }
 
+fn find_member(members: Map<Text, Member>, id: Str) -> read Member {
+  members.get(id)
+    else fail Stopped { exit_code: bad_request, messages: ["there is no member \"{id}\""] }
+}
+
 fn warn(warning: Text?) {
   if warning is some(text) { io.print_error(text) }
+}
+
+// A column wouldn't do, since a missing rule can be why a member has no row.
+fn warn_of_missing_rules(standings: [Standing], now: Month, office_rules: Rules) {
+  warn(report.no_rule_warning(standings))
+  warn(report.voluntary_warning(office_rules, now))
 }
 
 fn run(options: Options) {
@@ -117,16 +134,23 @@ fn run(options: Options) {
     }
     :contacts(layout) => {
       standings = assess_all(members, now, office_rules)
-
-      // A column wouldn't do, since a missing rule can be why a member isn't on the list.
-      warn(report.no_rule_warning(standings))
-      warn(report.voluntary_warning(office_rules, now))
+      warn_of_missing_rules(standings, now, office_rules)
       layout.show(tables.contact_list(contacts.ranked(standings)))
     }
     :months(id, layout) => {
-      member = members.get(id)
-        else fail Stopped { exit_code: bad_request, messages: ["there is no member \"{id}\""] }
+      member = find_member(members, id)
       layout.show(tables.months(member, history.of(member, now, office_rules)))
+    }
+    :plan(id, layout) => {
+      member = find_member(members, id)
+      assessed = assess_one(member, now, office_rules)
+      warn_of_missing_rules([assessed], now, office_rules)
+      found = plan.of(member, assessed, now, office_rules)
+      if found is none {
+        warn("Member \"{id}\" is {assessed.outlook}, and so has no plan.")
+      }
+
+      layout.show(tables.plan_months(member, found?.entries else []))
     }
   }
 

@@ -5,6 +5,7 @@ import unicode
 import ./calendar
 import ./credit { Credit }
 import ./history { History }
+import ./plan { Entry }
 import ./records { Member }
 import ./standing { Outlook, Standing }
 import ./verdict { Payment, Verdict }
@@ -135,10 +136,8 @@ pub fn months(member: Member, life: History) -> Table {
     at => month_cells(member, life.first + at, life.verdicts[at]),
   )
   for run in cells_by_month.chunks_by(cells => cells) {
-    last = first + run.size - 1
-    span: List<Text> = [calendar.month_text(first), calendar.month_text(last), "{run.size}"]
-    rows.push(span + run[0])
-    first = last + 1
+    rows.push(span_cells(first, run.size) + run[0])
+    first += run.size
   }
 
   columns: List<Column> = [
@@ -156,7 +155,37 @@ pub fn months(member: Member, life: History) -> Table {
   Table { columns, rows }
 }
 
-fn month_cells(member: Member, month: Int, judged: Verdict) -> List<Text> {
+// Consecutive months that would read the same share a row.
+pub fn plan_months(member: Member, entries: [Entry]) -> Table {
+  // A month less its place in the list stays the same for as long as no month is skipped.
+  keyed_cells =
+    List.filled_by(entries.size, at => (entries[at].month - at, entry_cells(member, entries[at])))
+  var rows = List<List<Text>>(), done = 0
+  for run in keyed_cells.chunks_by(keyed => keyed) {
+    rows.push(span_cells(entries[done].month, run.size) + run[0].1)
+    done += run.size
+  }
+
+  columns: List<Column> = [
+    words("from"),
+    words("to"),
+    numbers("months"),
+    words("step"),
+    dates("pay_by"),
+    words("records"),
+  ]
+  Table { columns, rows }
+}
+
+fn entry_cells(member: Member, entry: Entry) -> List<Text> {
+  [entry.step.name, deadline_cell(entry.pay_by), records_cell(member, entry.month)]
+}
+
+fn span_cells(first: Int, count: Int) -> List<Text> {
+  [calendar.month_text(first), calendar.month_text(first + count - 1), "{count}"]
+}
+
+fn records_cell(member: Member, month: Int) -> Text {
   var kinds = List<Text>()
   for period in member.periods {
     if not period.covers(month) { continue }
@@ -165,10 +194,14 @@ fn month_cells(member: Member, month: Int, judged: Verdict) -> List<Text> {
     )
   }
 
+  kinds.sorted().join(" ")
+}
+
+fn month_cells(member: Member, month: Int, judged: Verdict) -> List<Text> {
   confirmed = judged.earned.confirmed
   hoped = judged.earned.if_verified
   [
-    kinds.sorted().join(" "),
+    records_cell(member, month),
     counts_toward(confirmed),
     share_cell(confirmed),
     if hoped == confirmed { "" } else { "{counts_toward(hoped)} {share_cell(hoped)}".trim() },

@@ -1,0 +1,175 @@
+// These tests run the real main's plan commands on a small office, whose answers were worked out by
+// hand.
+import csv
+import server/scenarios { CommandResult, run_command, write_file }
+import ./helpers
+import ./main
+
+const usual_rules = """
+  rule,from,to,min_age,max_age,counts_toward,share,months
+  required,1961-04,,65,,,,120
+  compulsory,1961-04,,20,59,,,25
+  voluntary,1986-04,,60,69,,,
+  self_paid,1961-04,,20,69,both,1,
+  employment,1961-04,,20,69,both,1,
+  """
+
+const members = """
+  member,name,born
+  1,Tanaka,1967-03-10
+  2,Ito,1957-08-10
+  3,Watanabe,1958-09-12
+  4,Kato,1964-11-03
+  5,Suzuki,1977-04-15
+  6,Sato,1960-04-20
+  7,Yamamoto,1958-02-25
+  8,Mori,1958-09-12
+  """
+
+const periods = """
+  member,kind,from,to,status
+  1,self_paid,1988-03,1997-09,confirmed
+  1,self_paid,2025-01,2025-01,unverified
+  1,employment,2001-01,2001-12,unverified
+  2,employment,1990-01,1999-05,confirmed
+  3,self_paid,1980-01,1984-12,confirmed
+  3,employment,1984-01,1989-10,unverified
+  4,employment,1990-01,1999-06,confirmed
+  4,self_paid,2027-01,2027-03,confirmed
+  4,employment,2027-05,,confirmed
+  6,employment,1990-01,1999-12,confirmed
+  7,self_paid,1990-01,1992-12,confirmed
+  8,self_paid,1980-01,1984-12,confirmed
+  8,employment,1985-01,1990-12,unverified
+  """
+
+fn with_office(scene: fn()) {
+  files: [(Str, [u8])] = [
+    ("rules.csv", usual_rules),
+    ("members.csv", members),
+    ("periods.csv", periods),
+  ]
+  scenarios.run(main.main, autostart: false, files: files, scene)
+}
+
+fn keep_only(member_row: Str, period_rows: [Text]) {
+  write_file("members.csv", "member,name,born\n{member_row}")
+  write_file("periods.csv", "member,kind,from,to,status\n{period_rows.join("\n")}")
+}
+
+fn ask(command: Str) -> CommandResult {
+  run_command(
+    "{command} --rules rules.csv --members members.csv --periods periods.csv --on 2027-01-07"
+  )
+}
+
+fn printed(lines: Str, stderr: Str = "") -> CommandResult {
+  CommandResult { stdout: "{lines}\n", stderr }
+}
+
+test "a plan that can do without unverified periods does" with scenarios {
+  with_office(() => {
+    expect ask("plan 1") == printed("""
+      from     to       months  step        pay_by      records
+      2024-12  2024-12       1  back_pay    2027-01-31
+      2025-01  2025-01       1  back_pay    2027-02-28  self_paid?
+      2025-02  2025-02       1  back_pay    2027-03-31
+      2027-01  2027-01       1  compulsory  2029-02-28
+      2027-02  2027-02       1  compulsory  2029-03-31
+      """)
+  })
+}
+
+test "a plan that needs verification uses it before any payment" with scenarios {
+  with_office(() => {
+    expect ask("plan 3") == printed("""
+      from     to       months  step       pay_by      records
+      1985-01  1989-10      58  verify                 employment?
+      2027-01  2027-01       1  voluntary  2027-01-31
+      2027-02  2027-02       1  voluntary  2027-02-28
+      """)
+  })
+}
+
+test "a plan relies on prepaid months, and not on a job with no end" with scenarios {
+  with_office(() => {
+    expect ask("plan 4") == printed("""
+      from     to       months  step       pay_by      records
+      2027-01  2027-03       3  prepaid                self_paid
+      2027-04  2027-04       1  voluntary  2027-04-30
+      2027-05  2027-05       1  voluntary  2027-05-31  employment
+      2027-06  2027-06       1  voluntary  2027-06-30  employment
+      """)
+    expect csv.rows(ask("plan 4 --csv").stdout, ',')[2]
+      == ["'2027-04", "'2027-04", "1", "voluntary", "2027-04-30", ""]
+  })
+}
+
+test "months that read the same share a row only if they're consecutive" with scenarios {
+  with_office(() => {
+    keep_only("4,Kato,1964-11-03", [
+      "4,employment,1990-01,1999-08,confirmed",
+      "4,self_paid,2027-01,2027-02,confirmed",
+      "4,self_paid,2027-04,2027-06,confirmed",
+    ])
+    expect ask("plan 4") == printed("""
+      from     to       months  step     pay_by  records
+      2027-01  2027-02       2  prepaid          self_paid
+      2027-04  2027-05       2  prepaid          self_paid
+      """)
+  })
+}
+
+test "nothing is paid after the requirement has risen" with scenarios {
+  with_office(() => {
+    rising = "required,1961-04,2027-04,60,,,,120\nrequired,2027-05,,60,,,,300"
+    write_file("rules.csv", usual_rules.replace("required,1961-04,,65,,,,120", rising))
+    keep_only("9,Abe,1967-03-10", ["9,self_paid,1988-03,1997-07,confirmed"])
+    expect ask("plan 9") == printed("""
+      from     to       months  step        pay_by      records
+      2024-12  2024-12       1  back_pay    2027-01-31
+      2025-01  2025-01       1  back_pay    2027-02-28
+      2025-02  2025-02       1  back_pay    2027-03-31
+      2025-03  2025-04       2  back_pay    2027-04-30
+      2027-01  2027-02       2  compulsory  2027-04-30
+      """)
+  })
+}
+
+test "a newer gap that lapses first is taken first" with scenarios {
+  with_office(() => {
+    shortened = "compulsory,1961-04,2026-09,20,59,,,25\ncompulsory,2026-10,,20,59,,,2"
+    write_file(
+      "rules.csv",
+      usual_rules
+        .replace("compulsory,1961-04,,20,59,,,25", shortened)
+        .replace("voluntary,1986-04,,", "voluntary,1986-04,2030-03,"),
+    )
+    keep_only("10,Ono,1967-01-10", [
+      "10,self_paid,1990-01,1998-08,confirmed", "10,self_paid,2024-12,2025-12,confirmed",
+    ])
+    rows = """
+      from     to       months  step      pay_by      records
+      2026-01  2026-01       1  back_pay  2028-02-29
+      2026-11  2026-11       1  back_pay  2027-01-31
+      2026-12  2026-12       1  back_pay  2027-02-28
+      """
+    expect ask("plan 10") == printed(rows, stderr: helpers.voluntary_warning("2030-04"))
+  })
+}
+
+test "a member with no plan gets the header, and their outlook is named" with scenarios {
+  (id, outlook) = each(("6", "qualified"), ("7", "out_of_reach"))
+  with_office(() => {
+    expect ask("plan {id}") == printed(
+      "from  to  months  step  pay_by  records",
+      stderr: "Member \"{id}\" is {outlook}, and so has no plan.\n",
+    )
+  })
+}
+
+test "an unknown member exits with 2" with scenarios {
+  with_office(() => {
+    expect ask("plan 9") == CommandResult { exit_code: 2, stderr: "there is no member \"9\"\n" }
+  })
+}
