@@ -299,11 +299,15 @@ fn payment_cells(facts: Facts, today: time.Date) -> (Text, Text) {
   if deadline < today { ("lapsed", "") } else { ("repairable", "{deadline}") }
 }
 
-fn check_month(row: Row, facts: Facts, person: Person, today: time.Date) {
+fn records_cell(person: Person, month: time.YearMonth) -> Text {
   records = person.records
-    .filter(record => record.from <= facts.month <= (record.to else facts.month))
+    .filter(record => record.from <= month <= (record.to else month))
     .map(record => "{record.kind}{if record.is_confirmed { "" } else { "?" }}")
-  expect text_at(row, "records") == Set.of(records).keys().sorted().join(" ")
+  Set.of(records).keys().sorted().join(" ")
+}
+
+fn check_month(row: Row, facts: Facts, person: Person, today: time.Date) {
+  expect text_at(row, "records") == records_cell(person, facts.month)
 
   hoped = offices.worth_cells(facts.hoped).join(" ")
   expect offices.worth_cells(facts.sure) == [text_at(row, "counts_toward"), text_at(row, "share")]
@@ -329,6 +333,66 @@ test "months agrees with the model on every month, under any table" (seed: Int) 
   })
 }
 
+fn Case.plan(self, office: Office) -> model.Plan? {
+  model.plan_of(@person, @goal, office.rules, office.today)
+}
+
+fn check_plan(office: Office, case: Case) {
+  person = case.person
+  plan = case.plan(office)
+  var warning = if case.sums.lacking_rule > 0 { helpers.no_rule_warning(1) } else { "" }
+  warning.add(voluntary_warning(office))
+  if plan is none {
+    warning.add("Member \"{person.id}\" is {case.outlook()}, and so has no plan.\n")
+  }
+
+  var shown = List<(time.YearMonth, Text)>()
+  for row in ask_for_table(office, "plan {person.id}", warning) {
+    cells = "{text_at(row, "step")},{text_at(row, "pay_by")},{text_at(row, "records")}"
+    months = month_at(row, "from").through(month_at(row, "to"))
+    expect months.size == number_at(row, "months")
+
+    // This row couldn't have been joined to the one above.
+    if shown.last() is some(above) {
+      expect (model.later(above.0, 1), above.1) != (months[0], cells)
+    }
+
+    for month in months { shown.push((month, cells)) }
+  }
+
+  expect shown == (plan?.taken() else []).map(choice => {
+    (choice.month, "{choice.step},{cell(choice.pay_by)},{records_cell(person, choice.month)}")
+  })
+}
+
+test "plan agrees with the model, whoever else is in the office" (seed: Int) with scenarios {
+  office = offices.made_from(seed)
+  with_office(office, () => {
+    for person in office.people {
+      if cases_of(Office { ..office, people: [person] }) is some([case]) {
+        check_plan(office, case)
+      } else {
+        stderr = "the rule table has no required rule for member \"{person.id}\", now or later\n"
+        expect ask(office, "plan {person.id}") == CommandResult { exit_code: 1, stderr }
+      }
+    }
+  })
+}
+
+fn plan_features(office: Office, case: Case) -> List<Text> {
+  plan = case.plan(office) else return []
+  var found = plan.taken().map(choice => choice.step)
+  gaps = plan.choices.filter(choice => choice.step == "back_pay")
+  if not gaps.is_sorted_by(choice => choice.month) { found.push("newer gap comes first") }
+  for facts in model.life_of(case.person, office.rules, office.today) {
+    deadline = facts.compulsory_until else continue
+    pay_by = plan.taken().first_where(choice => choice.month == facts.month)?.pay_by else continue
+    if pay_by < deadline { found.push("pay_by is brought forward") }
+  }
+
+  found
+}
+
 // Names the hard cases that an office has.
 fn features(office: Office) -> List<Text> {
   cases = cases_of(office) else return ["no requirement"]
@@ -343,6 +407,7 @@ fn features(office: Office) -> List<Text> {
 
   for case in cases {
     found.push(case.outlook())
+    found.append(plan_features(office, case))
     ahead = model.chances(case.person.born, office.rules, office.today)
     required = case.goal.required
     if ahead.any(chance => chance.required < required) { found.push("requirement falls") }
@@ -381,6 +446,13 @@ test "each hard case is in at least one office in twenty" {
     "no voluntary now",
     "voluntary ends",
     "voluntary goes on",
+    "verify",
+    "prepaid",
+    "compulsory",
+    "back_pay",
+    "voluntary",
+    "newer gap comes first",
+    "pay_by is brought forward",
   ]
   rare = (outlooks + others).filter(feature => found.count(office => office.has(feature)) < 10)
   expect rare == []

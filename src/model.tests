@@ -33,6 +33,8 @@ pub data Facts {
   deadline: time.Date?,
   must_pay: Bool,
   may_pay: Bool,
+  compulsory_until: time.Date?,
+  is_covered_to_an_end: Bool,
 }
 
 pub data Expected {
@@ -166,6 +168,9 @@ pub fn life_of(person: Person, rules: [Rule], today: time.Date) -> List<Facts> {
     covering =
       person.records.filter(record => is_over and record.from <= month <= (record.to else month))
     sure = best_of(covering.filter(record => record.is_confirmed), said)
+    with_an_end = person.records.filter(
+      record => record.is_confirmed and record.to is some(to) and record.from <= month <= to
+    )
     due = said
       .filter_map(says => if says is :compulsory(window) {
         later(month, window).last_day()
@@ -181,6 +186,8 @@ pub fn life_of(person: Person, rules: [Rule], today: time.Date) -> List<Facts> {
       deadline: if is_over and not sure.qualifies { due } else { none },
       must_pay: not is_over and due is not none,
       may_pay: not is_over and said.has(:voluntary),
+      compulsory_until: due,
+      is_covered_to_an_end: best_of(with_an_end, said).qualifies,
     }
   })
 }
@@ -212,6 +219,54 @@ fn added_up(life: [Facts], today: time.Date) -> Expected {
 
   sums
 }
+
+// A month that a plan could take.
+pub data Choice { month: time.YearMonth, step: Text, pay_by: time.Date? }
+
+// The months are in the order that they're used up in, and the plan takes the first `lacking`.
+pub data Plan { choices: List<Choice>, lacking: Int }
+
+pub fn Plan.taken(self) -> List<Choice> { @choices[..@lacking].sorted_by(choice => choice.month) }
+
+pub fn plan_of(person: Person, goal: Goal, rules: [Rule], today: time.Date) -> Plan? {
+  outlook = goal.sums.outlook(goal.required)
+  if outlook is "qualified" | "out_of_reach" { return none }
+
+  // A lifetime ends before a requirement with no end does, and so may some deadlines.
+  claims = chances(person.born, rules, today).filter(chance => chance.required == goal.required)
+  last_claim = (claims.last() else panic("a goal is one of the chances")).month
+  is_endless = said_of(later(last_claim, 1), person.born, rules).has(:required(goal.required))
+  life = life_of(person, rules, today).filter(facts => facts.month < last_claim)
+
+  gaps = life.filter(facts => facts.deadline is some(deadline) and today <= deadline)
+  unverified = life.filter(facts => {
+    outlook == "needs_verification" and facts.hoped.qualifies and not facts.sure.qualifies
+  })
+
+  ahead = life.filter(facts => facts.must_pay or facts.may_pay)
+  unpaid = ahead.filter(facts => not facts.is_covered_to_an_end)
+  steps: List<(Text, List<Facts>)> = [
+    ("verify", unverified.filter(facts => not gaps.has(facts))),
+    ("prepaid", ahead.filter(facts => facts.is_covered_to_an_end)),
+    ("compulsory", unpaid.filter(facts => facts.must_pay)),
+    ("back_pay", gaps.sorted_by(facts => cutoff(facts))),
+    ("voluntary", unpaid.filter(facts => facts.may_pay)),
+  ]
+
+  var choices = List<Choice>()
+  for (step, months) in steps {
+    for facts in months {
+      var pay_by: time.Date? = cutoff(facts)
+      if not is_endless and cutoff(facts) > last_claim.last_day() { pay_by = last_claim.last_day() }
+      if step is "verify" | "prepaid" { pay_by = none }
+      choices.push(Choice { month: facts.month, step, pay_by })
+    }
+  }
+
+  Plan { choices, lacking: goal.required - goal.sums.confirmed }
+}
+
+fn cutoff(facts: Facts) -> time.Date { facts.compulsory_until else facts.month.last_day() }
 
 fn row(says: Says, from: Str, to: Str, min_age: Int?, max_age: Int?) -> Rule {
   first = time.YearMonth.parse(from) else panic("that's a month")
