@@ -15,15 +15,20 @@ pub type Step = verify | prepaid | compulsory | back_pay | voluntary
 // month. A gap's own deadline may be later.
 pub data Entry { month: Month, step: Step, pay_by: Int? = none, gap_deadline: Int? = none }
 
-// The entries are in calendar order.
-pub data Plan { entries: List<Entry> }
+// The entries are in calendar order. Like a `pay_by`, `last_chance` lasts until the month's end.
+pub data Plan { entries: List<Entry>, last_chance: Int?, claim_from: Month }
 
 // Returns none for a member who needs no more months, or can't get enough.
 pub fn of(member: Member, assessed: Standing, now: Month, office_rules: Rules) -> Plan? {
   if assessed.outlook is :qualified | :out_of_reach { return none }
 
   options = options_for(member, assessed, now, office_rules)
-  Plan { entries: choose(options, assessed.required - assessed.totals.confirmed) }
+  entries = choose(options, assessed.required - assessed.totals.confirmed)
+  all_over = max(entries[entries.size - 1].month + 1, now)
+  claim_from = requirement.first_month(assessed.required, member.born, all_over, office_rules)
+    else panic("a plan's months are over while the member can still claim")
+  to_pay = entries.count(entry => entry.pay_by is not none)
+  Plan { entries, last_chance: last_start(options, to_pay), claim_from }
 }
 
 // Returns every month that some step could take, in calendar order.
@@ -88,4 +93,12 @@ fn is_prepaid(member: Member, month: Month) -> Bool {
 fn choose(options: [Entry], lacking: Int) -> List<Entry> {
   preferred = options.sorted_by(entry => (Int(entry.step), entry.gap_deadline else 0, entry.month))
   preferred[..lacking].sorted_by(entry => entry.month)
+}
+
+// Someone who starts as late as they can pays for the months that stay open longest.
+fn last_start(options: [Entry], to_pay: Int) -> Int? {
+  if to_pay == 0 { return none }
+
+  dates = options.filter_map(entry => entry.pay_by).sorted()
+  dates[dates.size - to_pay]
 }

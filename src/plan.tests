@@ -69,3 +69,32 @@ test "gaps are taken by their own deadlines, even when their pay_by is the same"
     """
   expect entries_for("1967-01-10", [], table_text) == ["2026-12 back_pay 2027-01"]
 }
+
+// This member's last voluntary month is 2027-07.
+test "each month more that's lacking brings the last chance forward" {
+  (last_paid, last_chance) =
+    each(("1999-11", "2027-07"), ("1999-10", "2027-06"), ("1999-05", "2027-01"))
+  expect plan_for("1957-08-10", ["employment,1990-01,{last_paid},confirmed"])?.last_chance
+    == month(last_chance)
+}
+
+test "a prepaid month is no chance to pay" {
+  periods: [Str] = ["employment,1990-01,1999-09,confirmed", "self_paid,2027-06,2027-07,confirmed"]
+  found = plan_for("1957-08-10", periods)
+  expect (found?.last_chance, found?.claim_from) == (month("2027-05"), month("2027-08"))
+}
+
+test "a plan with nothing to pay has no last chance" {
+  expect plan_for("1958-02-25", ["employment,1990-01,1999-12,unverified"])
+      is some(Plan { last_chance: none, claim_from, .. })
+    and claim_from == month("2027-01")
+}
+
+test "a claim waits until its requirement is in force again" {
+  table_text = """
+    {helpers.least_rules}required,1961-04,2027-02,50,,,,2
+    required,2027-03,2027-12,50,,,,1
+    required,2028-01,,50,,,,2
+    """
+  expect plan_for("1970-04-02", [], table_text)?.claim_from == month("2028-01")
+}

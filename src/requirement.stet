@@ -32,6 +32,16 @@ pub fn ahead(born: time.Date, now: Month, office_rules: Rules) -> List<Requireme
     .sorted_by(found => found.first)
 }
 
+// Returns the first month, from `from` on, in which the member would need just that many.
+pub fn first_month(
+  months: MonthCount,
+  born: time.Date,
+  from: Month,
+  office_rules: Rules,
+) -> Month? {
+  ahead(born, from, office_rules).first_where(found => found.months == months)?.first
+}
+
 // Returns the last month in which the member would need just that many, or -1 if they never would.
 // It looks at every rule, so that it makes no difference if the table splits one into several rows.
 pub fn last_month(months: MonthCount, born: time.Date, office_rules: Rules) -> Int {
