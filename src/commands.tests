@@ -200,7 +200,7 @@ test "every command refuses an office with a slip" (seed: Int) with scenarios {
 
   with_office(office, () => {
     id = office.people[0].id
-    for command in ["report", "contacts", "members", "months {id}", "plan {id}"] {
+    for command in ["report", "contacts", "members", "months {id}", "plan {id}", "plans"] {
       expect ask(office, command) == CommandResult { exit_code: 1, stderr }
     }
   })

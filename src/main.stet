@@ -8,6 +8,7 @@ import ./calendar { Month }
 import ./contacts
 import ./history
 import ./plan
+import ./plans
 import ./records { Member }
 import ./report
 import ./rules { Rules }
@@ -30,6 +31,7 @@ type Command =
   | members(Layout)  // give every member's totals
   | months(member: Text, Layout)  // show how each month of one member's history counts
   | plan(member: Text, Layout)  // show which months one member must pay for, and by when
+  | plans(Layout)  // sum up every member's plan, by their last chance to start paying
 
 data Layout {
   csv: Bool,  // write CSV for a spreadsheet
@@ -151,6 +153,12 @@ fn run(options: Options) {
       }
 
       layout.show(tables.plan_months(member, found?.entries else []))
+    }
+    :plans(layout) => {
+      standings = assess_all(members, now, office_rules)
+      warn_of_missing_rules(standings, now, office_rules)
+      summaries = plans.summaries(members.values(), standings, now, office_rules)
+      layout.show(tables.plan_list(plans.ranked(summaries)))
     }
   }
 

@@ -188,7 +188,7 @@ test "a table with no requirement gives no list" with scenarios {
 }
 
 fn expect_every_command_refuses(messages: Str) {
-  for command in ["report", "contacts", "members", "months 1004", "plan 1004"] {
+  for command in ["report", "contacts", "members", "months 1004", "plan 1004", "plans"] {
     expect ask(command) == CommandResult { exit_code: 1, stderr: "{messages}\n" }
   }
 }

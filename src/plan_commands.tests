@@ -133,6 +133,10 @@ test "nothing is paid after the requirement has risen" with scenarios {
       2025-03  2025-04       2  back_pay    2027-04-30
       2027-01  2027-02       2  compulsory  2027-04-30
       """)
+    expect ask("plans") == printed("""
+      rank  last_chance  member  name  outlook             lacking  verify  prepaid  to_pay  pay_by      claim_from
+         1  2027-04-30   9       Abe   needs_back_payment        7       0        0       7  2027-01-31  2027-03
+      """)
   })
 }
 
@@ -171,5 +175,53 @@ test "a member with no plan gets the header, and their outlook is named" with sc
 test "an unknown member exits with 2" with scenarios {
   with_office(() => {
     expect ask("plan 9") == CommandResult { exit_code: 2, stderr: "there is no member \"9\"\n" }
+  })
+}
+
+test "plans ranks everyone who has a plan by their last chance" with scenarios {
+  with_office(() => {
+    expect ask("plans") == printed("""
+      rank  last_chance  member  name      outlook             lacking  verify  prepaid  to_pay  pay_by      claim_from
+         1  2027-01-31   2       Ito       needs_voluntary           7       0        0       7  2027-01-31  2027-08
+         2  2028-07-31   3       Watanabe  needs_verification       60      58        0       2  2027-01-31  2027-03
+         3  2034-08-31   4       Kato      needs_voluntary           6       0        3       3  2027-04-30  2029-11
+         4  2036-10-31   1       Tanaka    needs_back_payment        5       0        0       5  2027-01-31  2032-03
+         5  2038-04-30   5       Suzuki    on_track                120       0        0     120  2029-02-28  2042-04
+         6               8       Mori      needs_verification       60      60        0       0              2027-01
+      """)
+    expect csv.rows(ask("plans --csv").stdout, ',')[1].join(",")
+      == "1,2027-01-31,2,Ito,needs_voluntary,7,0,0,7,2027-01-31,'2027-08"
+  })
+}
+
+test "a tie goes to the one with more to pay, and then to the id" with scenarios {
+  with_office(() => {
+    write_file("members.csv", "member,name,born\n7,A,1957-08-10\n10,B,1957-08-10\n9,C,1957-09-10")
+    write_file(
+      "periods.csv",
+      """
+        member,kind,from,to,status
+        7,employment,1990-01,1999-05,confirmed
+        10,employment,1990-01,1999-05,confirmed
+        9,employment,1990-01,1999-04,confirmed
+        """,
+    )
+    expect csv.rows(ask("plans --csv").stdout, ',')[1..].map(row => "{row[1]} {row[2]}")
+      == ["2027-01-31 9", "2027-01-31 10", "2027-01-31 7"]
+  })
+}
+
+test "no date is past the end of the calendar" with scenarios {
+  with_office(() => {
+    write_file(
+      "rules.csv",
+      "{helpers.rules_header}required,1961-04,,,,,,1\ncompulsory,1961-04,,0,99,,,119999",
+    )
+    keep_only("1,Ann,9999-11-02", [])
+    answer = run_command(
+      "plans --csv --rules rules.csv --members members.csv --periods periods.csv --on 9999-11-30"
+    )
+    expect csv.rows(answer.stdout, ',')[1].join(",")
+      == "1,9999-12-31,1,Ann,on_track,1,0,0,1,9999-12-31,'9999-12"
   })
 }

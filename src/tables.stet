@@ -6,6 +6,7 @@ import ./calendar
 import ./credit { Credit }
 import ./history { History }
 import ./plan { Entry }
+import ./plans { Summary }
 import ./records { Member }
 import ./standing { Outlook, Standing }
 import ./verdict { Payment, Verdict }
@@ -122,6 +123,40 @@ pub fn contact_list(ranked: [Standing]) -> Table {
       "{totals.repairable}",
       "{member.spare}",
       "{totals.unverified}",
+    ])
+  }
+
+  Table { columns, rows }
+}
+
+pub fn plan_list(ranked: [Summary]) -> Table {
+  columns: List<Column> = [
+    numbers("rank"),
+    dates("last_chance"),
+    words("member"),
+    words("name"),
+    words("outlook"),
+    numbers("lacking"),
+    numbers("verify"),
+    numbers("prepaid"),
+    numbers("to_pay"),
+    dates("pay_by"),
+    words("claim_from"),
+  ]
+  var rows = List<List<Text>>()
+  for at, summary in ranked {
+    rows.push([
+      "{at + 1}",
+      deadline_cell(summary.last_chance),
+      summary.id,
+      summary.name,
+      summary.outlook.name,
+      "{summary.lacking}",
+      "{summary.verify}",
+      "{summary.prepaid}",
+      "{summary.to_pay}",
+      deadline_cell(summary.pay_by),
+      calendar.month_text(summary.claim_from),
     ])
   }
 
