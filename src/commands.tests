@@ -101,10 +101,14 @@ fn check_members(office: Office, cases: [Case]) {
   }
 }
 
-fn check_contacts(office: Office, cases: [Case]) {
+fn both_warnings(office: Office, cases: [Case]) -> Text {
   lacking_rule = cases.count(case => case.sums.lacking_rule > 0)
   warning = if lacking_rule > 0 { helpers.no_rule_warning(lacking_rule) } else { "" }
-  rows = ask_for_table(office, "contacts", warning + voluntary_warning(office))
+  warning + voluntary_warning(office)
+}
+
+fn check_contacts(office: Office, cases: [Case]) {
+  rows = ask_for_table(office, "contacts", both_warnings(office, cases))
   listed = to_contact(cases)
   expect rows.size == listed.size
   for at, row in rows {
@@ -340,8 +344,7 @@ fn Case.plan(self, office: Office) -> model.Plan? {
 fn check_plan(office: Office, case: Case) {
   person = case.person
   plan = case.plan(office)
-  var warning = if case.sums.lacking_rule > 0 { helpers.no_rule_warning(1) } else { "" }
-  warning.add(voluntary_warning(office))
+  var warning = both_warnings(office, [case])
   if plan is none {
     warning.add("Member \"{person.id}\" is {case.outlook()}, and so has no plan.\n")
   }
@@ -379,9 +382,50 @@ test "plan agrees with the model, whoever else is in the office" (seed: Int) wit
   })
 }
 
+// Returns the rows that `plans` should print, without their ranks. The last sort decides first.
+fn plan_rows(office: Office, cases: [Case]) -> List<Row> {
+  rows = cases.filter_map(case => {
+    plan = try case.plan(office)
+    cells: List<(Text, Text)> = [
+      ("last_chance", cell(plan.last_chance(office.today))),
+      ("member", case.cell("member")),
+      ("name", case.cell("name")),
+      ("outlook", case.cell("outlook")),
+      ("lacking", "{plan.lacking}"),
+      ("verify", "{plan.taken_in(["verify"])}"),
+      ("prepaid", "{plan.taken_in(["prepaid"])}"),
+      ("to_pay", "{plan.to_pay()}"),
+      ("pay_by", cell(plan.taken().filter_map(choice => choice.pay_by).min())),
+      ("claim_from", cell(plan.claim_from())),
+    ]
+    Map.of_pairs(cells)
+  })
+
+  rows
+    .sorted_by(row => text_at(row, "member"))
+    .sorted_by(row => -number_at(row, "to_pay"))
+    .sorted_by(row => text_at(row, "last_chance"))
+    .sorted_by(row => text_at(row, "last_chance").is_empty())
+}
+
+test "plans agrees with the model, under any table" (seed: Int) with scenarios {
+  office = offices.made_from(seed)
+  with_office(office, () => {
+    if cases_of(office) is some(cases) {
+      var rows = plan_rows(office, cases)
+      for at in 0..rows.size { rows[at]["rank"] = "{at + 1}" }
+      expect ask_for_table(office, "plans", both_warnings(office, cases)) == rows
+    } else {
+      expect ask(office, "plans") == ask(office, "contacts")
+    }
+  })
+}
+
 fn plan_features(office: Office, case: Case) -> List<Text> {
   plan = case.plan(office) else return []
   var found = plan.taken().map(choice => choice.step)
+  if plan.to_pay() == 0 { found.push("nothing to pay") }
+
   gaps = plan.choices.filter(choice => choice.step == "back_pay")
   if not gaps.is_sorted_by(choice => choice.month) { found.push("newer gap comes first") }
   for facts in model.life_of(case.person, office.rules, office.today) {
@@ -451,6 +495,7 @@ test "each hard case is in at least one office in twenty" {
     "compulsory",
     "back_pay",
     "voluntary",
+    "nothing to pay",
     "newer gap comes first",
     "pay_by is brought forward",
   ]

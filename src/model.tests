@@ -224,9 +224,34 @@ fn added_up(life: [Facts], today: time.Date) -> Expected {
 pub data Choice { month: time.YearMonth, step: Text, pay_by: time.Date? }
 
 // The months are in the order that they're used up in, and the plan takes the first `lacking`.
-pub data Plan { choices: List<Choice>, lacking: Int }
+// `claims` are the chances to claim with the person's requirement.
+pub data Plan { choices: List<Choice>, lacking: Int, claims: List<Chance> }
 
 pub fn Plan.taken(self) -> List<Choice> { @choices[..@lacking].sorted_by(choice => choice.month) }
+
+pub fn Plan.taken_in(self, steps: [Str]) -> Int { @taken().count(choice => steps.has(choice.step)) }
+
+pub fn Plan.to_pay(self) -> Int { @taken_in(["compulsory", "back_pay", "voluntary"]) }
+
+pub fn Plan.claim_from(self) -> time.YearMonth? {
+  taken = @taken()
+  @claims.first_where(chance => taken.all(choice => choice.month < chance.month))?.month
+}
+
+// Puts off starting to pay, a day at a time, for as long as that would still give enough months.
+pub fn Plan.last_chance(self, today: time.Date) -> time.Date? {
+  if @to_pay() == 0 { return none }
+
+  unpaid_for = @taken_in(["verify", "prepaid"])
+  var start = today, last: time.Date? = none
+  while unpaid_for + @choices.count(choice => choice.pay_by is some(day) and start <= day)
+      >= @lacking {
+    last = start
+    start = start.plus_days(1) else panic("the tests stay far from the year 9999")
+  }
+
+  last
+}
 
 pub fn plan_of(person: Person, goal: Goal, rules: [Rule], today: time.Date) -> Plan? {
   outlook = goal.sums.outlook(goal.required)
@@ -263,7 +288,7 @@ pub fn plan_of(person: Person, goal: Goal, rules: [Rule], today: time.Date) -> P
     }
   }
 
-  Plan { choices, lacking: goal.required - goal.sums.confirmed }
+  Plan { choices, lacking: goal.required - goal.sums.confirmed, claims }
 }
 
 fn cutoff(facts: Facts) -> time.Date { facts.compulsory_until else facts.month.last_day() }

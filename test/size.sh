@@ -34,6 +34,18 @@ tail -n 1 out | grep -Eq '^90000 +2027-02-28 +100000 '
 run members --csv > out
 [ "$(wc -l < out)" -eq 100001 ]
 
+# Everybody else lacks 20 months, and has 3 months ahead and 25 gaps to find them in. The last member
+# lacks only 19, and so can start a month later.
+start=$(date +%s)
+run plans > out
+echo "the plans took $(( $(date +%s) - start )) s"
+[ "$(wc -l < out)" -eq 90001 ]
+sed -n 2p out | grep -Eq '^ +1 +2027-09-30 +10 .* 20 +0 +0 +20 +2027-01-31 +2032-04$'
+tail -n 1 out | grep -Eq '^90000 +2027-10-31 +100000 .* 19 +0 +0 +19 +2027-02-28 +2032-04$'
+
+run plan 100000 > out 2> err
+[ "$(wc -l < out)" -eq 20 ]
+
 # Output that can't be written is a failure.
 if [ -c /dev/full ]; then
   code=0
