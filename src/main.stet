@@ -8,7 +8,7 @@ import ./calendar { Month }
 import ./contacts
 import ./history
 import ./plan
-import ./plans
+import ./plans { Summary }
 import ./records { Member }
 import ./report
 import ./rules { Rules }
@@ -81,6 +81,7 @@ fn load<T: Owned>(name: Str, path: Path, parse: fn(Str) -> T fails sheet.Refused
 }
 
 fn assess_all(members: Map<Text, Member>, now: Month, office_rules: Rules) -> List<Standing> {
+  proved require office_rules.stays_compulsory()
   proved require every member in members.values() { calendar.month_of(member.born) <= now }
 
   // Each member has one standing, and it's their own.
@@ -94,10 +95,43 @@ fn assess_all(members: Map<Text, Member>, now: Month, office_rules: Rules) -> Li
 }
 
 fn assess_one(member: Member, now: Month, office_rules: Rules) -> Standing {
+  proved require office_rules.stays_compulsory() and calendar.month_of(member.born) <= now
+
   standing.assess(member, now, office_rules) catch e {
     message = "the rule table has no required rule for member \"{e.id}\", now or later"
     fail Stopped { exit_code: bad_data, messages: [message] }
   }
+}
+
+// Returns everybody's standing, and a summary of each plan.
+fn plan_all(
+  members: Map<Text, Member>,
+  now: Month,
+  office_rules: Rules,
+) -> (List<Standing>, List<Summary>) {
+  proved require office_rules.stays_compulsory()
+  proved require every member in members.values() { calendar.month_of(member.born) <= now }
+
+  // Each member who has a plan has one summary.
+  claim if succeeds {
+    result.0.size == members.size
+      and result.1.map(summary => summary.id)
+        == result.0
+          .filter(member => member.outlook is not :qualified | :out_of_reach)
+          .map(member => member.id)
+  }
+
+  var standings = List<Standing>(), summaries = List<Summary>()
+  for _, member in members {
+    assessed = assess_one(member, now, office_rules)
+    if plans.summary_of(member, assessed, now, office_rules) is some(summary) {
+      summaries.push(summary)
+    }
+
+    standings.push(assessed)
+  }
+
+  (standings, summaries)
 }
 
 fn find_member(members: Map<Text, Member>, id: Str) -> read Member {
@@ -155,9 +189,8 @@ fn run(options: Options) {
       layout.show(tables.plan_months(member, found?.entries else []))
     }
     :plans(layout) => {
-      standings = assess_all(members, now, office_rules)
+      (standings, summaries) = plan_all(members, now, office_rules)
       warn_of_missing_rules(standings, now, office_rules)
-      summaries = plans.summaries(members.values(), standings, now, office_rules)
       layout.show(tables.plan_list(plans.ranked(summaries)))
     }
   }

@@ -1,9 +1,11 @@
 // Chooses the months that would take one member to their requirement.
 
+part plan_rules
+
 import ./calendar { Month }
 import ./history
 import ./records { Member, Period }
-import ./requirement
+import ./requirement { needed_in }
 import ./rules { Rules }
 import ./standing { Standing }
 import ./verdict { Verdict }
@@ -20,28 +22,145 @@ pub data Plan { entries: List<Entry>, last_chance: Int?, claim_from: Month }
 
 // Returns none for a member who needs no more months, or can't get enough.
 pub fn of(member: Member, assessed: Standing, now: Month, office_rules: Rules) -> Plan? {
+  proved require assessed == standing.assess(member, now, office_rules)
+
+  claim (result is none) == (assessed.outlook is :qualified | :out_of_reach)
+
+  // It judges only what it was given, which main's rules on `history.of` rely on.
+  claim before history.of(judged, judged_in, judged_under) {
+    judged.born == member.born and judged_in == now and identical(judged_under, office_rules)
+  }
+
+  // A plan holds just as many different months as are lacking, and none is confirmed already.
+  claim if result is some(found) {
+    assessed.totals.confirmed + found.entries.size == assessed.required
+      and is_in_calendar_order(found.entries)
+      and every entry in found.entries {
+        not verdict.judge(member, entry.month, now, office_rules).earned.confirmed.is_qualifying
+      }
+  }
+
+  // `claim_from` is the first month in which they're all over, and that many are enough.
+  claim if result is some(found) {
+    can_claim(found.entries, found.claim_from, member, assessed, now, office_rules)
+      and every month: Month {
+        if month < found.claim_from {
+          not can_claim(found.entries, month, member, assessed, now, office_rules)
+        }
+      }
+  }
+
+  // Nobody is asked to pay too late, or for a prepaid month, or to verify what they needn't.
+  claim if result is some(found) {
+    every entry in found.entries {
+      (if entry.pay_by is some(last) {
+        last >= now and not is_covered_ahead(member, entry.month, now)
+      }) and (if entry.step is :verify { assessed.outlook is :needs_verification })
+    }
+  }
+
+  // It takes only months that a step could, and leaves none that it should have taken first.
+  spec could_take = options_for(member, assessed, now, office_rules)
+  claim if result is some(found) { are_first_choices(found.entries, could_take) }
+
+  // Starting to pay by `last_chance` can reach the requirement, and starting any later can't.
+  claim if result is some(found) {
+    unpaid_for = assessed.totals.confirmed + found.entries.count(entry => entry.pay_by is none)
+    if found.last_chance is some(last) {
+      last >= now
+        and unpaid_for + open_in(could_take, last) >= assessed.required
+        and unpaid_for + open_in(could_take, last + 1) < assessed.required
+    } else {
+      unpaid_for == assessed.required
+    }
+  }
+
   if assessed.outlook is :qualified | :out_of_reach { return none }
 
   options = options_for(member, assessed, now, office_rules)
   entries = choose(options, assessed.required - assessed.totals.confirmed)
   all_over = max(entries[entries.size - 1].month + 1, now)
+
+  // The panic below can't happen.
+  prove requirement.first_month(assessed.required, member.born, all_over, office_rules) is not none
+
   claim_from = requirement.first_month(assessed.required, member.born, all_over, office_rules)
     else panic("a plan's months are over while the member can still claim")
   to_pay = entries.count(entry => entry.pay_by is not none)
+  prove entries.count(entry => entry.pay_by is none) + to_pay == entries.size
+
   Plan { entries, last_chance: last_start(options, to_pay), claim_from }
 }
 
 // Returns every month that some step could take, in calendar order.
 fn options_for(member: Member, assessed: Standing, now: Month, office_rules: Rules) -> List<Entry> {
+  proved require assessed == standing.assess(member, now, office_rules)
+
+  // There are enough for anyone who isn't out of reach.
+  claim assessed.outlook is :out_of_reach
+    or assessed.totals.confirmed + result.size >= assessed.required
+
+  claim is_in_calendar_order(result)
+  claim every entry in result { follows_rules(entry, member, assessed, now, office_rules) }
+  claim every month: Month {
+    if step_in(month, member, assessed, now, office_rules) is not none {
+      any entry in result { entry.month == month }
+    }
+  }
+
   life = history.of(member, now, office_rules)
   last_claim = requirement.last_month(assessed.required, member.born, office_rules)
   may_verify = assessed.outlook is :needs_verification
 
   var options = List<Entry>()
-  for at, judged in life.verdicts.first_items(max(last_claim - life.first, 0)) {
+  in_time = standing.in_time_for(assessed.required, member.born, life, office_rules)
+  for at, judged in in_time {
+    invariant is_in_calendar_order(options)
+      and every entry in options { entry.month < life.first + at }
+    invariant every entry in options { follows_rules(entry, member, assessed, now, office_rules) }
+    invariant every month: Month {
+      if life.first <= month < life.first + at
+          and step_in(month, member, assessed, now, office_rules) is not none {
+        any entry in options { entry.month == month }
+      }
+    }
+
+    invariant options.size + in_time[..at].count(month => month.earned.confirmed.is_qualifying)
+      == if may_verify {
+        in_time[..at].count(month => standing.could_count(month))
+      } else {
+        in_time[..at].count(month => standing.counts_by_paying_all(month))
+      }
+
     if entry_for(member, life.first + at, judged, may_verify, last_claim) is some(entry) {
       options.push(entry)
     }
+  }
+
+  // The outlook counted the same months, and no more of them are confirmed than in the whole life.
+  prove in_time[..in_time.size] == in_time
+  prove in_time == standing.over_by(life, last_claim)
+  prove life.verdicts == in_time + life.verdicts[in_time.size..]
+  proof count_join(
+    in_time,
+    life.verdicts[in_time.size..],
+    month => month.earned.confirmed.is_qualifying,
+  )
+  prove in_time.count(month => month.earned.confirmed.is_qualifying) <= assessed.totals.confirmed
+  prove if may_verify {
+    in_time.count(month => standing.could_count(month)) >= assessed.required
+  }
+
+  prove if not may_verify and assessed.outlook is not :out_of_reach { assessed.spare >= 0 }
+  prove assessed.spare
+    == in_time.count(month => standing.counts_by_paying_all(month)) - assessed.required
+
+  prove every month: Month {
+    if step_in(month, member, assessed, now, office_rules) is not none {
+      life.first <= month < life.first + in_time.size
+    }
+  } by {
+    history.no_month_is_missed(member, month, now, office_rules)
   }
 
   options
@@ -91,14 +210,45 @@ fn is_prepaid(member: Member, month: Month) -> Bool {
 }
 
 fn choose(options: [Entry], lacking: Int) -> List<Entry> {
+  proved require is_in_calendar_order(options) and 0 <= lacking <= options.size
+
+  claim result.size == lacking and is_in_calendar_order(result)
+  claim are_first_choices(result, options)
+  claim result.count(entry => entry.pay_by is not none)
+    <= options.count(entry => entry.pay_by is not none)
+
   preferred = options.sorted_by(entry => (Int(entry.step), entry.gap_deadline else 0, entry.month))
+  proof count_join(preferred[..lacking], preferred[lacking..], entry => entry.pay_by is not none)
+
   preferred[..lacking].sorted_by(entry => entry.month)
 }
 
 // Someone who starts as late as they can pays for the months that stay open longest.
 fn last_start(options: [Entry], to_pay: Int) -> Int? {
+  proved require 0 <= to_pay <= options.count(entry => entry.pay_by is not none)
+
+  claim (result is none) == (to_pay == 0)
+  claim if result is some(last) {
+    open_in(options, last) >= to_pay and open_in(options, last + 1) < to_pay
+  }
+
+  claim if result is some(last) {
+    any entry in options { entry.pay_by == last }
+  }
+
   if to_pay == 0 { return none }
 
   dates = options.filter_map(entry => entry.pay_by).sorted()
+  spec last = dates[dates.size - to_pay]
+  proof counts_dates(options, last)
+  proof counts_dates(options, last + 1)
+  proof permutation_filter(dates, options.filter_map(entry => entry.pay_by), date => last <= date)
+  proof permutation_filter(
+    dates,
+    options.filter_map(entry => entry.pay_by),
+    date => last + 1 <= date,
+  )
+  proof counts_in_sorted(dates, dates.size - to_pay)
+
   dates[dates.size - to_pay]
 }

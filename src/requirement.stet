@@ -39,6 +39,16 @@ pub fn first_month(
   from: Month,
   office_rules: Rules,
 ) -> Month? {
+  claim if result is some(first) {
+    first >= from and needed_in(first, born, office_rules) == months
+  }
+
+  claim every month: Month {
+    if month >= from and needed_in(month, born, office_rules) == months {
+      result is some(first) and first <= month
+    }
+  }
+
   ahead(born, from, office_rules).first_where(found => found.months == months)?.first
 }
 

@@ -51,6 +51,11 @@ pub fn assess(member: Member, now: Month, office_rules: Rules) -> Standing {
   spec whole_life = history.of(member, now, office_rules)
   spec months = whole_life.verdicts
 
+  // It judges only what it was given, which main's rules on `history.of` rely on.
+  claim before history.of(judged, judged_in, judged_under) {
+    judged.born == member.born and judged_in == now and identical(judged_under, office_rules)
+  }
+
   // Nobody is given up on who could have enough to claim in some month to come.
   claim if succeeds and result.outlook is :out_of_reach {
     every claimed: Month {
@@ -228,7 +233,7 @@ fn can_meet(required: MonthCount, born: time.Date, life: History, office_rules: 
 }
 
 // Returns the months that will be over while the member can still claim with that many.
-fn in_time_for(
+pub fn in_time_for(
   required: MonthCount,
   born: time.Date,
   life: History,
@@ -320,7 +325,7 @@ spec fn applies_between(
 }
 
 // The months that can have been earned by the time that a pension is claimed.
-spec fn over_by(life: History, claimed: Int) -> [Verdict] {
+pub spec fn over_by(life: History, claimed: Int) -> [Verdict] {
   life.verdicts[..(claimed - life.first).clamp(0, life.verdicts.size)]
 }
 
@@ -356,11 +361,11 @@ spec fn counts_by_back_paying(month: Verdict) -> Bool {
   counts_by_paying_on(month) or month.payment is :repairable(_)
 }
 
-spec fn counts_by_paying_all(month: Verdict) -> Bool {
+pub spec fn counts_by_paying_all(month: Verdict) -> Bool {
   counts_by_back_paying(month) or month.payment is :voluntary_ahead
 }
 
-spec fn could_count(month: Verdict) -> Bool {
+pub spec fn could_count(month: Verdict) -> Bool {
   month.earned.confirmed.is_qualifying
     or month.earned.if_verified.is_qualifying
     or month.payment is :repairable(_) | :compulsory_ahead(_) | :voluntary_ahead
