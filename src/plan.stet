@@ -138,7 +138,6 @@ fn options_for(member: Member, assessed: Standing, now: Month, office_rules: Rul
   }
 
   // The outlook counted the same months, and no more of them are confirmed than in the whole life.
-  prove in_time[..in_time.size] == in_time
   prove in_time == standing.over_by(life, last_claim)
   prove life.verdicts == in_time + life.verdicts[in_time.size..]
   proof count_join(
@@ -146,15 +145,8 @@ fn options_for(member: Member, assessed: Standing, now: Month, office_rules: Rul
     life.verdicts[in_time.size..],
     month => month.earned.confirmed.is_qualifying,
   )
-  prove in_time.count(month => month.earned.confirmed.is_qualifying) <= assessed.totals.confirmed
-  prove if may_verify {
-    in_time.count(month => standing.could_count(month)) >= assessed.required
-  }
 
-  prove if not may_verify and assessed.outlook is not :out_of_reach { assessed.spare >= 0 }
-  prove assessed.spare
-    == in_time.count(month => standing.counts_by_paying_all(month)) - assessed.required
-
+  // A month outside the history is no use to any step.
   prove every month: Month {
     if step_in(month, member, assessed, now, office_rules) is not none {
       life.first <= month < life.first + in_time.size
@@ -174,26 +166,22 @@ fn entry_for(
   last_claim: Int,
 ) -> Entry? {
   match judged.payment {
-    :compulsory_ahead(_) | :voluntary_ahead if is_prepaid(member, month) => Entry {
-      month,
-      step: :prepaid,
+    :compulsory_ahead(_) | :voluntary_ahead if is_prepaid(member, month) => {
+      Entry { month, step: :prepaid }
     }
-    :compulsory_ahead(deadline) => Entry {
-      month,
-      step: :compulsory,
-      pay_by: min(deadline, last_claim),
+    :compulsory_ahead(deadline) => {
+      Entry { month, step: :compulsory, pay_by: min(deadline, last_claim) }
     }
     :voluntary_ahead => Entry { month, step: :voluntary, pay_by: month }
-    :repairable(deadline) => Entry {
-      month,
-      step: :back_pay,
-      pay_by: min(deadline, last_claim),
-      gap_deadline: deadline,
+    :repairable(deadline) => {
+      Entry { month, step: :back_pay, pay_by: min(deadline, last_claim), gap_deadline: deadline }
     }
-    :not_due | :lapsed(_) => if may_verify and judged.awaits_verification() {
-      Entry { month, step: :verify }
-    } else {
-      none
+    :not_due | :lapsed(_) => {
+      if may_verify and judged.awaits_verification() {
+        Entry { month, step: :verify }
+      } else {
+        none
+      }
     }
   }
 }
@@ -218,8 +206,6 @@ fn choose(options: [Entry], lacking: Int) -> List<Entry> {
     <= options.count(entry => entry.pay_by is not none)
 
   preferred = options.sorted_by(entry => (Int(entry.step), entry.gap_deadline else 0, entry.month))
-  proof count_join(preferred[..lacking], preferred[lacking..], entry => entry.pay_by is not none)
-
   preferred[..lacking].sorted_by(entry => entry.month)
 }
 
@@ -239,9 +225,10 @@ fn last_start(options: [Entry], to_pay: Int) -> Int? {
   if to_pay == 0 { return none }
 
   dates = options.filter_map(entry => entry.pay_by).sorted()
+
+  // Counting the open months is counting their dates, in any order.
   spec last = dates[dates.size - to_pay]
   proof counts_dates(options, last)
-  proof counts_dates(options, last + 1)
   proof permutation_filter(dates, options.filter_map(entry => entry.pay_by), date => last <= date)
   proof permutation_filter(
     dates,

@@ -112,7 +112,4 @@ proof fn counts_in_sorted(dates: [Int], at: Int) {
   spec last = dates[at]
   claim dates.count(date => last <= date) >= dates.size - at
   claim dates.count(date => last + 1 <= date) < dates.size - at
-
-  count_join(dates[..at], dates[at..], date => last <= date)
-  count_join(dates[..at + 1], dates[at + 1..], date => last + 1 <= date)
 }
