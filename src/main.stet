@@ -112,13 +112,19 @@ fn plan_all(
   proved require office_rules.stays_compulsory()
   proved require every member in members.values() { calendar.month_of(member.born) <= now }
 
+  // Each member has one standing, and it's their own.
+  claim if succeeds {
+    result.0.size == members.size and every at, member in members.values() {
+      result.0[at] == standing.assess(member, now, office_rules)
+    }
+  }
+
   // Each member who has a plan has one summary.
   claim if succeeds {
-    result.0.size == members.size
-      and result.1.map(summary => summary.id)
-        == result.0
-          .filter(member => member.outlook is not :qualified | :out_of_reach)
-          .map(member => member.id)
+    result.1.map(summary => summary.id)
+      == result.0
+        .filter(member => member.outlook is not :qualified | :out_of_reach)
+        .map(member => member.id)
   }
 
   var standings = List<Standing>(), summaries = List<Summary>()
