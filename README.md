@@ -1,6 +1,6 @@
 # Pension Qualifying Months
 
-A command for a Japanese pension office. It classifies every month of each member's history under the office's own rule table, totals the members by outlook, and lists those who could still avoid falling short of a pension, with the nearest back-payment deadline first.
+A command for a Japanese pension office. It classifies every month of each member's history under the office's own rule table, totals the members by outlook, and lists those who could still avoid falling short of a pension, with the nearest back-payment deadline first. It also says which months each member must pay for, and their last chance to start.
 
 ## Running it
 
@@ -35,10 +35,12 @@ rank  deadline    member  name       outlook             required  confirmed  re
 | `contacts` | the contact list |
 | `members` | every member's totals |
 | `months MEMBER` | how each month of one member counts, with a `?` after an unverified record |
+| `plan MEMBER` | the months that would take one member to `required`, and when to pay for each |
+| `plans` | a summary of every member's plan, with the nearest last chance first |
 
-Each needs the three files. `--on` is the date of the report, which is otherwise today in Japan. After `contacts`, `members` or `months`, `--csv` writes the table for a spreadsheet, with a `'` before any cell that it would run or change.
+Each needs the three files. `--on` is the date of the report, which is otherwise today in Japan. After any command but `report`, `--csv` writes the table for a spreadsheet, with a `'` before any cell that it would run or change.
 
-The contact list has the three `needs_` outlooks. Members with no deadline come last, and among equals, those with the fewest months to spare come first. If a recorded month has no rule, `report` warns of that, and so does `contacts`, on standard error.
+The contact list has the three `needs_` outlooks. Members with no deadline come last, and among equals, those with the fewest months to spare come first. If a recorded month has no rule, `report` warns of that, and so do `contacts`, `plan` and `plans`, on standard error.
 
 | Column | Means |
 |-|-|
@@ -51,7 +53,59 @@ The contact list has the three `needs_` outlooks. Members with no deadline come 
 | `spare` | `confirmed`, `repairable` and the months ahead that come in time, less `required` |
 | `no_rule` | months with a record that no rule covers, which earned nothing |
 
-It exits with 1 for bad data, naming each bad row of the first bad file, with 2 for a wrong command line, member or path, and with 3 if it can't write its output. 100,000 members with a million periods take about 2 seconds and 200 MB under the example table, and about 15 seconds under one of 440 rows.
+It exits with 1 for bad data, naming each bad row of the first bad file, with 2 for a wrong command line, member or path, and with 3 if it can't write its output. 100,000 members with a million periods take about 2 seconds and 200 MB under the example table, and about 15 seconds under one of 440 rows. `plans` takes about twice as long.
+
+## Plans
+Everyone has a plan but the `qualified` and the `out_of_reach`. `lacking` is `required` less `confirmed`, and the plan takes that many months, from those that will be over while the member can still claim with `required`. It uses up each step before the next, and within a step takes the earliest month first, except for gaps.
+
+| `step` | Takes | `pay_by` |
+|-|-|-|
+| `verify` | only for `needs_verification`, months that confirming would add to `confirmed`, and that aren't repairable | |
+| `prepaid` | compulsory or voluntary months ahead that a confirmed period with an end covers, under a rule that counts toward eligibility | |
+| `compulsory` | the other compulsory months ahead | the deadline under the month's own rule |
+| `back_pay` | repairable gaps, with the nearest deadline first | the same |
+| `voluntary` | the other voluntary months ahead | the month's last day |
+
+A `pay_by` is never after the last day of the last month in which the member can claim with `required`. A period with no end isn't relied on, and prepaid months aren't `confirmed` until they're over.
+
+With the options above, `plan 1004` lists that member's months in calendar order:
+
+```
+from     to       months  step        pay_by      records
+2024-12  2024-12       1  back_pay    2027-01-31
+2025-01  2025-01       1  back_pay    2027-02-28
+...
+2028-02  2028-02       1  compulsory  2030-03-31
+```
+
+`records` is as in `months`, and consecutive months that read the same share a row, as in `plan 1006`:
+
+```
+from     to       months  step    pay_by  records
+1985-01  1989-12      60  verify          employment?
+```
+
+For a member with no plan, it prints the header alone, names their outlook on standard error and exits with 0. It judges only its own member, so nobody else's missing rule makes it warn or fail.
+
+`plans` has a row for each member with a plan, even if they're on track:
+
+```
+rank  last_chance  member  name       outlook             lacking  verify  prepaid  to_pay  pay_by      claim_from
+   1  2030-11-30   1005    伊藤 誠    needs_voluntary          48       0        0      48  2027-01-31  2031-01
+   2  2035-09-30   1004    田中 美咲  needs_back_payment       30       0        0      30  2027-01-31  2033-03
+   3  2035-12-31   1003    高橋 健    needs_back_payment       42       0        0      42  2027-05-31  2034-06
+   4  2062-01-31   1002    鈴木 一郎  on_track                 43       0        0      43  2029-02-28  2060-08
+   5               1006    渡辺 和子  needs_verification       60      60        0       0              2027-01
+```
+
+| Column | Means |
+|-|-|
+| `verify`, `prepaid`, `to_pay` | the plan's months in the first step, the second, and the other three |
+| `pay_by` | the plan's earliest |
+| `last_chance` | the last day on which the member could start paying and still make `to_pay` payments, each by its `pay_by`. Those may be any months that the last three steps could take, in the plan or not |
+| `claim_from` | the first month, from the report's on, in which the plan's months are all over and the member can claim with `required` |
+
+`pay_by` and `last_chance` are empty if there's nothing to pay. The nearest `last_chance` comes first, and empty ones last. Ties go to the larger `to_pay`, and then to the id.
 
 ## The files
 All are UTF-8 CSV with a header, as in [example/](example/). Other columns are ignored. `from` and `to` are months such as 2027-01, both included, and an empty `to` has no end.
@@ -71,7 +125,11 @@ A row or header with a line break inside any cell, read or not, is bad, and is n
 
 Ignoring ages, the `compulsory` rows together must cover every month from their earliest `from` on, with no end. They may come in any order. Otherwise the table is refused, and the first month that's left out is named. A table with no `compulsory` row is refused too. If it has bad rows, those alone are reported. Months before the earliest `compulsory` row are never gaps.
 
-A voluntary scheme may really end. If some month from the report's on has no `voluntary` row at any age, a warning names the first such month. `report` has it above the contact list, and `contacts` and `members` write it on standard error. The warning itself changes no figure, nor the exit code.
+**Check two things in your table yourself.** The law could do either, so both are accepted without a warning, and a slip in either takes away members' deadlines:
+- `compulsory` rows that stop for only some ages, such as a row for 40 to 59 that ends while 20 to 39 goes on.
+- `compulsory` rows that begin after the report's month, such as 1961-04 typed as 2061-04.
+
+A voluntary scheme may really end. If some month from the report's on has no `voluntary` row at any age, a warning names the first such month. `report` has it above the contact list, and `contacts`, `members`, `plan` and `plans` write it on standard error. The warning itself changes no figure, nor the exit code.
 
 [NOTES.md](NOTES.md) has the open questions and the finer rules.
 
@@ -87,6 +145,10 @@ Proved, for any rules and periods once they've been read:
 - The totals by outlook count each member once, under their own outlook, and add up to the total below them.
 - The contact list holds each member with a `needs_` outlook once, and nobody else. It's in order of deadline, then of months to spare, then of id.
 - The month found for the `voluntary` warning is the first, from the report's on, with no such row, and none is found only if there's none.
+- Everyone but the `qualified` and the `out_of_reach` has a plan, of exactly `lacking` different months, none of them confirmed already. `claim_from` is the first month, from the report's on, in which they're all over and that `required` is in force.
+- Each month of a plan has the step and the `pay_by` that [Plans](#plans) gives it, and no month is left out that should have been taken first. No `pay_by` is in a month that's over, no prepaid month has one, and only a `needs_verification` member has months to verify.
+- With the plan's `verify` and `prepaid` months, someone who starts paying in the month of `last_chance` can reach `required`, and someone who starts in a later month can't.
+- Each member with a plan has one summary for `plans`, whose `verify`, `prepaid` and `to_pay` add up to `lacking`. The summaries are in order of `last_chance`, then of `to_pay`, then of id.
 
 It's also proved that no report or table is printed until all three files have been read, nor if a row in one was found to be bad. No month is judged under a table whose compulsory months break off, and that check refuses no other table. No accepted member was born after the date that their file is checked against, and no month is judged for one born after the report's month.
 
@@ -94,6 +156,7 @@ The proofs don't rule out a panic, and these are only tested:
 - Turning the files' text into rules, members and periods, which includes finding and naming the bad rows, and reading each line as a row of its own.
 - Which month is named when a table is refused.
 - Today's date in Japan, and the last day of a deadline's month.
+- That a summary in `plans` has its plan's own counts and dates, and the earliest `pay_by`, and which months share a row in `plan`.
 - That each command passes on the right date and members, and prints the right cells, warnings and exit code.
 
-To test what's printed, all four commands are run on made-up offices and compared with an independent model. Their tables have windows and requirements that change, and kinds that count in each of the four ways. What `months` prints is also added up, and compared with what `members` prints. Other offices have a break in their compulsory months or an unborn member, and every command has to refuse those. The made-up lives last a few years, so full-length histories are compared with the model separately, under the example table.
+To test what's printed, all six commands are run on made-up offices and compared with an independent model. Their tables have windows and requirements that change, and kinds that count in each of the four ways. What `months` prints is also added up, and compared with what `members` prints. Other offices have a break in their compulsory months or an unborn member, and every command has to refuse those. The made-up lives last a few years, so full-length histories are compared with the model separately, under the example table.
