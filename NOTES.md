@@ -1,7 +1,7 @@
 # Notes
 
 ## Open questions
-1. **Should a `needs_verification` member's plan keep a gap in reserve?** It uses up `verify` first, as the ticket says, so it may ask for no payment while repairable gaps lapse. If only some of the periods are then confirmed, those gaps may be missed. `contacts`, `members` and `months` still show their deadlines.
+1. **What should a plan do if it can't reach `required` without a gap whose record is being checked?** Passing over every such gap would leave it short, against rule 9. So it takes them last, after the voluntary months: as few as it needs, nearest deadline first, as `back_pay`. That member is still asked to pay for a month that they say is paid. The same goes for a `needs_verification` member, since `verify` takes no repairable month.
 
 ## What must always hold
 1. A calendar month counts at most once, whatever records overlap it.
@@ -28,7 +28,10 @@
 - A member is held to the first requirement that they can still meet, if need be by having periods confirmed, or else just to the first. Their outlook and `spare` leave out months that won't be over while they can still claim with that number.
 - Qualified and on-track members stay off the contact list, even with a repairable gap or no months yet.
 - A month with only an unverified record stays a gap until the record is confirmed.
+- A plan passes over a repairable gap that confirming an unverified period would make count toward eligibility, unless it would then be short.
+- A `needs_verification` member's plan uses up `verify` first, and keeps no gap in reserve.
 - A plan takes gaps in the order of their own deadlines, even where the end of a requirement gives several the same `pay_by`.
+- `last_chance` counts the gaps that a plan passes over, since they can still be paid (rule 10).
 - Any number of months can be paid on one day, so `last_chance` is always some month's `pay_by`.
 - `claim_from` supposes that the payments have been made by then, though a `pay_by` may be later.
 - Topping up an exempt month (追納) isn't a repair, so its deadline isn't shown.
