@@ -426,9 +426,19 @@ fn plan_features(office: Office, case: Case) -> List<Text> {
   var found = plan.taken().map(choice => choice.step)
   if plan.to_pay() == 0 { found.push("nothing to pay") }
 
+  life = model.life_of(case.person, office.rules, office.today)
+  hoped_for = life.filter(facts => facts.hoped.qualifies).map(facts => facts.month)
   gaps = plan.choices.filter(choice => choice.step == "back_pay")
-  if not gaps.is_sorted_by(choice => choice.month) { found.push("newer gap comes first") }
-  for facts in model.life_of(case.person, office.rules, office.today) {
+  being_checked = gaps.filter(choice => hoped_for.has(choice.month))
+  other_gaps = gaps.filter(choice => not hoped_for.has(choice.month))
+  if not other_gaps.is_sorted_by(choice => choice.month) { found.push("newer gap comes first") }
+  if plan.taken().any(choice => being_checked.has(choice)) {
+    found.push("needs a gap that's being checked")
+  } else if not being_checked.is_empty() and plan.taken_in(["back_pay", "voluntary"]) > 0 {
+    found.push("does without the gaps being checked")
+  }
+
+  for facts in life {
     deadline = facts.compulsory_until else continue
     pay_by = plan.taken().first_where(choice => choice.month == facts.month)?.pay_by else continue
     if pay_by < deadline { found.push("pay_by is brought forward") }
@@ -498,6 +508,8 @@ test "each hard case is in at least one office in twenty" {
     "nothing to pay",
     "newer gap comes first",
     "pay_by is brought forward",
+    "needs a gap that's being checked",
+    "does without the gaps being checked",
   ]
   rare = (outlooks + others).filter(feature => found.count(office => office.has(feature)) < 10)
   expect rare == []

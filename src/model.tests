@@ -274,8 +274,10 @@ pub fn plan_of(person: Person, goal: Goal, rules: [Rule], today: time.Date) -> P
     ("verify", unverified.filter(facts => not gaps.has(facts))),
     ("prepaid", ahead.filter(facts => facts.is_covered_to_an_end)),
     ("compulsory", unpaid.filter(facts => facts.must_pay)),
-    ("back_pay", gaps.sorted_by(facts => cutoff(facts))),
+    ("back_pay", gaps.filter(facts => not facts.hoped.qualifies).sorted_by(facts => cutoff(facts))),
     ("voluntary", unpaid.filter(facts => facts.may_pay)),
+    // These are passed over, unless the plan would be short.
+    ("back_pay", gaps.filter(facts => facts.hoped.qualifies).sorted_by(facts => cutoff(facts))),
   ]
 
   var choices = List<Choice>()

@@ -22,8 +22,15 @@ pub fn made_from(seed: Int, allows_slips: Bool = false) -> Office {
   epoch = time.YearMonth { year: first_years[rng.below(first_years.size)], month: 1 }
   var maker = Maker { rng, epoch, allows_slips }
   rules = maker.rules()
-  people = maker.people()
-  Office { rules, people, today: maker.today(people) }
+  var people = maker.people()
+  today = maker.today(people)
+  for edit person in people {
+    if maker.rng.chance(0.4) {
+      person.records.push(maker.recent_unverified(person.born, today))
+    }
+  }
+
+  Office { rules, people, today }
 }
 
 fn Maker.today(edit self, people: [Person]) -> time.Date {
@@ -129,6 +136,15 @@ fn Maker.person(edit self, id: Str) -> Person {
   }
 
   Person { id, born, records }
+}
+
+// The other records are mostly too old to cover a gap that can still be paid.
+fn Maker.recent_unverified(edit self, born: time.Date, today: time.Date) -> Record {
+  var from = later(today.year_month(), -@rng.below(12))
+  if from < born.year_month() { from = born.year_month() }
+
+  kind = Kind.all[@rng.below(Kind.all.size)]
+  Record { kind, from, to: later(from, @rng.below(6)), is_confirmed: false }
 }
 
 pub fn cell<T: Shown>(value: T?) -> Text {

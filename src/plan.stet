@@ -10,12 +10,18 @@ import ./rules { Rules }
 import ./standing { Standing }
 import ./verdict { Verdict }
 
-// A plan uses up each of these before the next.
+// A plan uses up each of these before the next, except that gaps being checked come last of all.
 pub type Step = verify | prepaid | compulsory | back_pay | voluntary
 
 // A month that a plan could take. Only a payment has a `pay_by`, which lasts until the end of that
 // month. A gap's own deadline may be later.
-pub data Entry { month: Month, step: Step, pay_by: Int? = none, gap_deadline: Int? = none }
+pub data Entry {
+  month: Month,
+  step: Step,
+  is_being_checked: Bool = false,  // it's a gap that confirming a period would close
+  pay_by: Int? = none,
+  gap_deadline: Int? = none,
+}
 
 // The entries are in calendar order. Like a `pay_by`, `last_chance` lasts until the month's end.
 pub data Plan { entries: List<Entry>, last_chance: Int?, claim_from: Month }
@@ -174,7 +180,13 @@ fn entry_for(
     }
     :voluntary_ahead => Entry { month, step: :voluntary, pay_by: month }
     :repairable(deadline) => {
-      Entry { month, step: :back_pay, pay_by: min(deadline, last_claim), gap_deadline: deadline }
+      Entry {
+        month,
+        step: :back_pay,
+        is_being_checked: judged.awaits_verification(),
+        pay_by: min(deadline, last_claim),
+        gap_deadline: deadline,
+      }
     }
     :not_due | :lapsed(_) => {
       if may_verify and judged.awaits_verification() {
@@ -205,7 +217,11 @@ fn choose(options: [Entry], lacking: Int) -> List<Entry> {
   claim result.count(entry => entry.pay_by is not none)
     <= options.count(entry => entry.pay_by is not none)
 
-  preferred = options.sorted_by(entry => (Int(entry.step), entry.gap_deadline else 0, entry.month))
+  // A gap that's being checked is put last, not left out, since the plan may be short without it.
+  preferred = options.sorted_by(entry => {
+    (entry.is_being_checked, Int(entry.step), entry.gap_deadline else 0, entry.month)
+  })
+
   preferred[..lacking].sorted_by(entry => entry.month)
 }
 

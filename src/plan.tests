@@ -61,6 +61,42 @@ test "an unverified month that can still be paid is a payment, with its deadline
     == ["2024-11 verify", "2024-12 back_pay 2027-01", "2025-01 back_pay 2027-02"]
 }
 
+// This member's only voluntary month is 2027-03, and their gaps are 2026-09 to 2026-12.
+test "a plan that would be short takes just enough of the gaps that are being checked" {
+  periods: [Str] = ["self_paid,2024-12,2026-08,confirmed", "self_paid,2026-09,2026-11,unverified"]
+  in_turn: List<Text> = [
+    "2027-01 compulsory 2029-02",
+    "2027-02 compulsory 2029-03",
+    "2026-12 back_pay 2029-01",
+    "2027-03 voluntary 2027-03",
+    "2026-09 back_pay 2028-10",
+    "2026-10 back_pay 2028-11",
+    "2026-11 back_pay 2028-12",
+  ]
+  lacking = each(1..=7)
+  table_text = """
+    {helpers.least_rules}required,1961-04,,65,,,,{21 + lacking}
+    voluntary,1986-04,2027-03,60,69,,,
+    """
+  expect entries_for("1967-03-10", periods, table_text) == in_turn[..lacking].sorted()
+}
+
+test "a gap is passed over by the rule for the member's age in that month" {
+  // This member turned 60 in 2026-12, and `dependent` has no rule from that age on.
+  table_text =
+    "{helpers.rules_header}required,1961-04,2027-01,60,,,,1\ncompulsory,1961-04,,20,60,,,25"
+  expect entries_for("1966-12-10", ["dependent,2024-12,2026-12,unverified"], table_text)
+    == ["2026-12 back_pay 2027-01"]
+}
+
+test "a gap that's passed over is still a chance to pay" {
+  // This member has no months ahead, and their gaps are 2024-12 and 2025-01.
+  table_text = "{helpers.least_rules}required,1961-04,,65,,,,1"
+  periods: [Str] = ["self_paid,2025-01,2025-01,unverified"]
+  expect entries_for("1965-02-10", periods, table_text) == ["2024-12 back_pay 2027-01"]
+  expect plan_for("1965-02-10", periods, table_text)?.last_chance == month("2027-02")
+}
+
 test "gaps are taken by their own deadlines, even when their pay_by is the same" {
   table_text = """
     {helpers.rules_header}required,1961-04,2027-01,60,,,,1

@@ -72,10 +72,112 @@ test "a plan that can do without unverified periods does" with scenarios {
     expect ask("plan 1") == printed("""
       from     to       months  step        pay_by      records
       2024-12  2024-12       1  back_pay    2027-01-31
-      2025-01  2025-01       1  back_pay    2027-02-28  self_paid?
       2025-02  2025-02       1  back_pay    2027-03-31
+      2025-03  2025-03       1  back_pay    2027-04-30
       2027-01  2027-01       1  compulsory  2029-02-28
       2027-02  2027-02       1  compulsory  2029-03-31
+      """)
+  })
+}
+
+// Tanaka lacks five months, and has two compulsory ones ahead and gaps from 2024-12 on. Each of the
+// unverified periods is `kind,from,to`.
+fn keep_tanaka_with(unverified: [Str]) {
+  var rows = unverified.map(period => "1,{period},unverified")
+  rows.push("1,self_paid,1988-03,1997-09,confirmed")
+  keep_only("1,Tanaka,1967-03-10", rows)
+}
+
+test "gaps that are being checked give way to the other gaps" with scenarios {
+  with_office(() => {
+    keep_tanaka_with(["self_paid,2024-12,2025-06"])
+    expect ask("plan 1") == printed("""
+      from     to       months  step        pay_by      records
+      2025-07  2025-07       1  back_pay    2027-08-31
+      2025-08  2025-08       1  back_pay    2027-09-30
+      2025-09  2025-09       1  back_pay    2027-10-31
+      2027-01  2027-01       1  compulsory  2029-02-28
+      2027-02  2027-02       1  compulsory  2029-03-31
+      """)
+  })
+}
+
+test "gaps that are being checked give way to voluntary months" with scenarios {
+  with_office(() => {
+    keep_tanaka_with(["employment,2024-12,2026-11"])
+    expect ask("plan 1") == printed("""
+      from     to       months  step        pay_by      records
+      2026-12  2026-12       1  back_pay    2029-01-31
+      2027-01  2027-01       1  compulsory  2029-02-28
+      2027-02  2027-02       1  compulsory  2029-03-31
+      2027-03  2027-03       1  voluntary   2027-03-31
+      2027-04  2027-04       1  voluntary   2027-04-30
+      """)
+  })
+}
+
+test "a gap is passed over only if its record would count toward eligibility" with scenarios {
+  with_office(() => {
+    table_text = """
+      {usual_rules}
+      unpaid,1961-04,,,,neither,,
+      abroad,1961-04,2025-02,20,59,eligibility,,
+      abroad,2025-03,,20,59,amount,1/2,
+      deferral,2005-04,2025-04,20,59,eligibility,,
+      """
+    write_file("rules.csv", table_text)
+    keep_tanaka_with([
+      "unpaid,2024-12,2024-12", "abroad,2025-01,2025-03", "deferral,2025-04,2025-05",
+    ])
+    rows = """
+      from     to       months  step        pay_by      records
+      2024-12  2024-12       1  back_pay    2027-01-31  unpaid?
+      2025-03  2025-03       1  back_pay    2027-04-30  abroad?
+      2025-05  2025-05       1  back_pay    2027-06-30  deferral?
+      2027-01  2027-01       1  compulsory  2029-02-28
+      2027-02  2027-02       1  compulsory  2029-03-31
+      """
+    expect ask("plan 1") == printed(rows, stderr: helpers.no_rule_warning(1))
+  })
+}
+
+test "months ahead are taken even inside an unverified period" with scenarios {
+  with_office(() => {
+    keep_tanaka_with(["employment,2024-12,"])
+    expect ask("plan 1") == printed("""
+      from     to       months  step        pay_by      records
+      2027-01  2027-01       1  compulsory  2029-02-28  employment?
+      2027-02  2027-02       1  compulsory  2029-03-31  employment?
+      2027-03  2027-03       1  voluntary   2027-03-31  employment?
+      2027-04  2027-04       1  voluntary   2027-04-30  employment?
+      2027-05  2027-05       1  voluntary   2027-05-31  employment?
+      """)
+  })
+}
+
+test "passing over gaps moves pay_by and claim_from, and not the outlook" with scenarios {
+  with_office(() => {
+    write_file("rules.csv", usual_rules.replace("required,1961-04,,65", "required,1961-04,,60"))
+    write_file(
+      "members.csv",
+      "member,name,born\n1,Tanaka,1967-03-10\n2,Ito,1967-03-10\n3,Kato,1967-03-10",
+    )
+    write_file(
+      "periods.csv",
+      """
+        member,kind,from,to,status
+        1,self_paid,1988-03,1997-09,confirmed
+        1,self_paid,2024-12,2025-06,unverified
+        2,self_paid,1988-03,1997-09,confirmed
+        2,employment,2024-12,2026-11,unverified
+        3,self_paid,1988-03,1997-09,confirmed
+        """,
+    )
+    expect ask("plans") == printed("""
+      rank  last_chance  member  name    outlook             lacking  verify  prepaid  to_pay  pay_by      claim_from
+         1  2036-10-31   1       Tanaka  needs_back_payment        5       0        0       5  2027-08-31  2027-03
+         2  2036-10-31   2       Ito     needs_back_payment        5       0        0       5  2027-03-31  2027-05
+         3  2036-10-31   3       Kato    needs_back_payment        5       0        0       5  2027-01-31  2027-03
       """)
   })
 }

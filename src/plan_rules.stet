@@ -33,6 +33,7 @@ spec fn are_first_choices(entries: [Entry], options: [Entry]) -> Bool {
 }
 
 spec fn is_taken_before(entry: Entry, other: Entry) -> Bool {
+  if entry.is_being_checked != other.is_being_checked { return other.is_being_checked }
   if entry.step != other.step { return Int(entry.step) < Int(other.step) }
 
   deadline = entry.gap_deadline else 0
