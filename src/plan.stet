@@ -69,6 +69,25 @@ pub fn of(member: Member, assessed: Standing, now: Month, office_rules: Rules) -
   spec could_take = options_for(member, assessed, now, office_rules)
   claim if result is some(found) { are_first_choices(found.entries, could_take) }
 
+  // Nobody is billed for a gap whose record is being checked, while any other month would do.
+  claim if result is some(found) {
+    every entry in found.entries {
+      if entry.step is :back_pay and has_record_being_checked(member, entry.month) {
+        every option in could_take {
+          found.entries.has(option)
+            or (option.step is :back_pay and has_record_being_checked(member, option.month))
+        }
+      }
+    }
+  }
+
+  // Nothing is passed over for a member with no unverified period.
+  claim if result is some(found) and member.periods.all(period => period.status is :confirmed) {
+    every option in could_take {
+      found.entries.has(option) or every entry in found.entries { is_usually_before(entry, option) }
+    }
+  }
+
   // Starting to pay by `last_chance` can reach the requirement, and starting any later can't.
   claim if result is some(found) {
     unpaid_for = assessed.totals.confirmed + found.entries.count(entry => entry.pay_by is none)

@@ -34,6 +34,11 @@ spec fn are_first_choices(entries: [Entry], options: [Entry]) -> Bool {
 
 spec fn is_taken_before(entry: Entry, other: Entry) -> Bool {
   if entry.is_being_checked != other.is_being_checked { return other.is_being_checked }
+
+  is_usually_before(entry, other)
+}
+
+spec fn is_usually_before(entry: Entry, other: Entry) -> Bool {
   if entry.step != other.step { return Int(entry.step) < Int(other.step) }
 
   deadline = entry.gap_deadline else 0
@@ -45,6 +50,16 @@ spec fn is_covered_ahead(member: Member, month: Month, now: Month) -> Bool {
   month >= now and any period in member.periods {
     period.status is :confirmed
       and period.first <= month <= period.last < calendar.last_month
+      and period.kind.credits.in_force(month, calendar.age_in(month, member.born))?.is_qualifying
+        == true
+  }
+}
+
+// An unverified period would make the month count toward eligibility, under that month's rule.
+spec fn has_record_being_checked(member: Member, month: Month) -> Bool {
+  any period in member.periods {
+    period.status is :unverified
+      and period.first <= month <= period.last
       and period.kind.credits.in_force(month, calendar.age_in(month, member.born))?.is_qualifying
         == true
   }
@@ -85,6 +100,8 @@ spec fn follows_rules(
   due = office_rules.contributions.in_force(entry.month, calendar.age_in(entry.month, member.born))
   deadline = entry.month + if due is some(:compulsory(window)) { window } else { 0 }
   step_in(entry.month, member, assessed, now, office_rules) == entry.step
+    and entry.is_being_checked
+      == (entry.step is :back_pay and has_record_being_checked(member, entry.month))
     and (if entry.step is :verify | :prepaid {
       entry.pay_by is none
     } else {
