@@ -28,10 +28,7 @@
 - A member is held to the first requirement that they can still meet, if need be by having periods confirmed, or else just to the first. Their outlook and `spare` leave out months that won't be over while they can still claim with that number.
 - Qualified and on-track members stay off the contact list, even with a repairable gap or no months yet.
 - A month with only an unverified record stays a gap until the record is confirmed.
-- A plan passes over a repairable gap that confirming an unverified period would make count toward eligibility, unless it would then be short.
-- A `needs_verification` member's plan uses up `verify` first, and keeps no gap in reserve.
 - A plan takes gaps in the order of their own deadlines, even where the end of a requirement gives several the same `pay_by`.
-- `last_chance` counts the gaps that a plan passes over, since they can still be paid (rule 10).
 - Any number of months can be paid on one day, so `last_chance` is always some month's `pay_by`.
 - `claim_from` supposes that the payments have been made by then, though a `pay_by` may be later.
 - Topping up an exempt month (追納) isn't a repair, so its deadline isn't shown.

@@ -63,10 +63,17 @@ Everyone has a plan but the `qualified` and the `out_of_reach`. `lacking` is `re
 | `verify` | only for `needs_verification`, months that confirming would add to `confirmed`, and that aren't repairable | |
 | `prepaid` | compulsory or voluntary months ahead that a confirmed period with an end covers, under a rule that counts toward eligibility | |
 | `compulsory` | the other compulsory months ahead | the deadline under the month's own rule |
-| `back_pay` | repairable gaps, with the nearest deadline first | the same |
+| `back_pay` | repairable gaps, with the nearest deadline first, passing over those whose record is being checked | the same |
 | `voluntary` | the other voluntary months ahead | the month's last day |
 
 A `pay_by` is never after the last day of the last month in which the member can claim with `required`. A period with no end isn't relied on, and prepaid months aren't `confirmed` until they're over.
+
+A gap's record is being checked if confirming an unverified period would make that month count toward eligibility. A plan passes over such a gap, which then has no row in `plan`, and takes the other gaps and then voluntary months instead.
+- It's decided month by month, under the rule for that month and age. A gap is taken as usual if its unverified records count toward only `amount` or `neither`, or have no rule. So is a month ahead, even inside an unverified period.
+- The outlook stays, so a `needs_back_payment` member's plan may have voluntary months in place of gaps. A gap that's passed over still lapses on its deadline, and `report`, `contacts`, `members` and `months` count it as repairable.
+- If all the other months together are too few, the plan makes up the rest from these gaps, with the nearest deadline first. So when one does show as `back_pay`, the member can't reach `required` without paying for such a gap or having more confirmed.
+
+**Run the plan again whenever a period is confirmed or rejected.** A `needs_verification` member's plan uses up `verify` first, and keeps no gap in reserve.
 
 With the options above, `plan 1004` lists that member's months in calendar order:
 
@@ -102,10 +109,10 @@ rank  last_chance  member  name       outlook             lacking  verify  prepa
 |-|-|
 | `verify`, `prepaid`, `to_pay` | the plan's months in the first step, the second, and the other three |
 | `pay_by` | the plan's earliest |
-| `last_chance` | the last day on which the member could start paying and still make `to_pay` payments, each by its `pay_by`. Those may be any months that the last three steps could take, in the plan or not |
+| `last_chance` | the last day on which the member could start paying and still make `to_pay` payments, each by its `pay_by`. Those may be any months that the last three steps could take, in the plan or not, including gaps that it passes over |
 | `claim_from` | the first month, from the report's on, in which the plan's months are all over and the member can claim with `required` |
 
-`pay_by` and `last_chance` are empty if there's nothing to pay. The nearest `last_chance` comes first, and empty ones last. Ties go to the larger `to_pay`, and then to the id.
+`plans` sums up the same plan that `plan` shows, so passing over a gap may move `pay_by` and `claim_from`. `pay_by` and `last_chance` are empty if there's nothing to pay. The nearest `last_chance` comes first, and empty ones last. Ties go to the larger `to_pay`, and then to the id.
 
 ## The files
 All are UTF-8 CSV with a header, as in [example/](example/). Other columns are ignored. `from` and `to` are months such as 2027-01, both included, and an empty `to` has no end.
@@ -147,6 +154,7 @@ Proved, for any rules and periods once they've been read:
 - The month found for the `voluntary` warning is the first, from the report's on, with no such row, and none is found only if there's none.
 - Everyone but the `qualified` and the `out_of_reach` has a plan, of exactly `lacking` different months, none of them confirmed already. `claim_from` is the first month, from the report's on, in which they're all over and that `required` is in force.
 - Each month of a plan has the step and the `pay_by` that [Plans](#plans) gives it, and no month is left out that should have been taken first. No `pay_by` is in a month that's over, no prepaid month has one, and only a `needs_verification` member has months to verify.
+- A plan asks for a gap whose record is being checked only if it also takes every month that it could, apart from other such gaps. Nothing is passed over for a member with no unverified period.
 - With the plan's `verify` and `prepaid` months, someone who starts paying in the month of `last_chance` can reach `required`, and someone who starts in a later month can't.
 - Each member with a plan has one summary for `plans`, whose `verify`, `prepaid` and `to_pay` add up to `lacking`. The summaries are in order of `last_chance`, then of `to_pay`, then of id.
 
