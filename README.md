@@ -142,23 +142,25 @@ A voluntary scheme may really end. If some month from the report's on has no `vo
 
 ## What's proved, and what's tested
 Proved, for any rules and periods once they've been read:
-- A month that is over counts at most once toward eligibility, and its share of the amount is the largest that one period gives it, under the rule for that month and age. The age is the number of birthdays that have come by the day after the month ends, and no month before birth is a gap.
+- A month that is over counts at most once toward eligibility, and its share of the amount is the largest that one confirmed period gives it, under the rule for that month and age. The age is the number of birthdays that have come by the day after the month ends, and no month before birth is a gap.
 - A gap is repairable exactly while the window of its own month's rule is open, and has lapsed after that. A member's deadline is the nearest of their repairable gaps', and is never in a month that's over.
 - `confirmed`, `amount`, `repairable`, `lapsed`, `no_rule` and the months ahead each add up just the months that were judged so, and `spare` counts no month twice.
-- Adding unverified periods, or repeating or reordering periods, changes no confirmed total, no count of gaps or of months ahead, and no deadline. `unverified` and `unverified_amount` are exactly what confirming every period would add.
-- A member's requirement is the first, from the report's month on, that they can still meet, or else just the first. They have none only if no requirement will ever cover their age.
+- Adding unverified periods, or repeating or reordering periods, changes no confirmed total, no count of gaps or of months ahead, and no gap's deadline. An unverified period can still change `required`, the outlook and the plan, and so move or remove `pay_by` and `last_chance`.
+- `unverified` and `unverified_amount` are exactly what confirming every period would add.
+- A member's requirement is the first, from the report's month on, that they can still meet, if need be by having periods confirmed. If they can meet none, it's just the first. They have none only if no requirement will ever cover their age.
 - A member has the first outlook, from `qualified` down to `needs_verification`, that gives them enough months while that requirement is in force. Anyone who `needs_back_payment` has a deadline.
-- Nobody is `out_of_reach` who could claim in any month to come, by paying all that can be paid and having every past period confirmed.
+- Nobody is `out_of_reach` who could claim in any month to come, by paying all that can be paid and having every past period confirmed. A month ahead counts here only if it has a `compulsory` or `voluntary` row, even if the member will be working then.
 - The totals by outlook count each member once, under their own outlook, and add up to the total below them.
 - The contact list holds each member with a `needs_` outlook once, and nobody else. It's in order of deadline, then of months to spare, then of id.
-- The month found for the `voluntary` warning is the first, from the report's on, with no such row, and none is found only if there's none.
-- Everyone but the `qualified` and the `out_of_reach` has a plan, of exactly `lacking` different months, none of them confirmed already. `claim_from` is the first month, from the report's on, in which they're all over and that `required` is in force.
-- Each month of a plan has the step and the `pay_by` that [Plans](#plans) gives it, and no month is left out that should have been taken first. No `pay_by` is in a month that's over, no prepaid month has one, and only a `needs_verification` member has months to verify.
-- A plan asks for a gap whose record is being checked only if it also takes every month that it could, apart from other such gaps. Nothing is passed over for a member with no unverified period.
-- With the plan's `verify` and `prepaid` months, someone who starts paying in the month of `last_chance` can reach `required`, and someone who starts in a later month can't.
+- The check behind the `voluntary` warning finds the first month, from the report's on, that has no such row at any age, whenever there is one.
+- Everyone but the `qualified` and the `out_of_reach` has a plan, of exactly `lacking` different months, none of them confirmed already. `claim_from` is the first month, from the report's on, in which they're all over and that `required` is in force. To claim then, the member must have paid for them, even if a `pay_by` is later.
+- Each month of a plan has the step and the `pay_by` that [Plans](#plans) gives it. Apart from gaps that are passed over, a plan uses up one step before another, and takes each step's months in the right order. Which step comes before which is only tested.
+- No `pay_by` is in a month that's over, and only a `needs_verification` member has months to verify. Nobody is asked to pay for a prepaid month, so long as the table has a rule that counts it toward eligibility.
+- A plan asks for a gap whose record is being checked only when such gaps are all that it has left to take. Nothing is passed over for a member with no unverified period.
+- With the plan's `verify` and `prepaid` months, someone who starts paying in the month of `last_chance` can reach `required`, though perhaps with other months than the plan's. Someone who starts in a later month can't.
 - Each member with a plan has one summary for `plans`, whose `verify`, `prepaid` and `to_pay` add up to `lacking`. The summaries are in order of `last_chance`, then of `to_pay`, then of id.
 
-It's also proved that no report or table is printed until all three files have been read, nor if a row in one was found to be bad. No month is judged under a table whose compulsory months break off, and that check refuses no other table. No accepted member was born after the date that their file is checked against, and no month is judged for one born after the report's month.
+It's also proved that no report or table is printed until all three files have been read, nor if a row in one was found to be bad. No month is judged under a table whose compulsory months break off for all ages at once, or that has none, and that check refuses no other table. No accepted member was born after the date that their file is checked against, and no month is judged for one born after the report's month.
 
 The proofs don't rule out a panic, and these are only tested:
 - Turning the files' text into rules, members and periods, which includes finding and naming the bad rows, and reading each line as a row of its own.
