@@ -38,3 +38,39 @@ Each of these was seen, and could hurt a member. They follow a written rule, or 
 - The order of a plan's steps isn't proved, since the claims take it from the same declaration as the code. In a scratch copy with `compulsory` and `voluntary` swapped there, plan.stet's claims were still proved, and only the tests failed.
 - That unverified periods change "no deadline" is proved for gaps' deadlines, and is false of `pay_by` and `last_chance` (1 above).
 - The rules on `out_of_reach`, prepaid months, `claim_from` and compulsory months that break off are narrower than they sounded (5, bug 1, 8 and 4).
+
+## 2027-01-08, a second review, at 7581874
+The code is as it was for the first review, so its bugs and cases still stand. The same defaults apply here.
+
+### What was tried
+- `months` and `report`, which the first review's model left out, on 300 random offices of six members. `months --csv` agreed with a separate model in every cell, and `report` agreed with `members` and `contacts`.
+- Carrying out those members' 552 plans, by recording the payments and confirming the periods. Each member was `qualified` in `claim_from`, none was billed again, and none who waited was `out_of_reach` on their `last_chance`.
+- 26 odd ids and names through `--csv`, and half-width kana, variant kanji and combining marks in the aligned tables.
+- 2.7 million one-month periods, a million periods for one member, 16,000 columns, and a million rows with open quotes or ditto marks. None took over 6 s.
+- A closed or size-limited output, a full standard error, a folder as a file, and an id that isn't UTF-8. Each gave the right exit code, and nothing panicked.
+
+### Bugs
+Both are minor. No wrong count, outlook or date was found.
+
+**1. `--csv` leaves some ids for a spreadsheet to change.**
+- Input: members with the ids `007`, `MAR12` and `００７`, in full-width digits. Run `members --csv`.
+- Right answer: `'MAR12`. README.md promises "a `'` before any cell that it would run or change", and `stet doc csv.Writer.for_people` says that a spreadsheet reads MAR12 as a date. Japanese Excel is likely to turn `００７` into 7 as well, which is another member's id. There was no spreadsheet here to open the file in.
+- What it did: it marked `007`, and wrote the other two bare. So it did with `SEP1`, `Jan-20` and `１－２`.
+
+**2. A row of blank cells above the header makes the whole file bad.**
+- Input: put the line `,,` at the top of example/members.csv, as a spreadsheet saves an empty first row. Run `contacts`.
+- Right answer: the usual list. NOTES.md says "A row of blank cells is skipped". The same row is skipped below the header, and so is an empty line above it.
+- What it did: it exited with 1, saying "line 1: the header lacks member, name, born", though the header has all three.
+
+### For the owner to decide
+Each was seen, and exits with 0 and no warning. For 1 and 2, the requirement rises: replace the second `required` row with two from age 60, of 120 months from 2017-08 to 2027-03, and 300 from 2027-04.
+
+1. **The contact list can give a deadline that's 17 months too late.** A member born 1967-01-10, with `self_paid` from 2016-12 to 2026-06, has a `deadline` of 2028-08-31, and is ranked by it. But they must pay by 2027-03-31, which only `plan` and `plans` say, and on 2027-04-01 they're `out_of_reach`. Should `deadline` stop at the requirement's end, as `pay_by` does?
+2. **Nothing says by when a member must claim.** A member born 1960-06-10, with `self_paid` from 1990-01 to 1999-12, is `qualified`, so they're on no list and have no plan. If they haven't claimed by 2027-04-01, they're `out_of_reach`.
+3. **Nor does anything say that a `qualified` member can't claim yet.** Move the example's fall from 300 to 120 to 2037-08. The member in 2 is 66 and `qualified`, with nothing to show that they must wait ten years. Likewise, 2017-08 typed as 2071-08 changes no outlook in the example, and moves every `claim_from` in `plans` to 2071-08.
+4. **`last_chance` can rest on gaps that the plan passes over.** A member born 1966-06-10 has `self_paid` from 1990-01 to 1990-07, and unverified `self_paid` from 2024-12 to 2026-05. Their plan is all 113 voluntary months that are left, and their `last_chance` is 2027-10-31. But each month that they wait puts a gap that's being checked back on the bill, from 2027-02-01 on. README.md allows this, but the clerk can't see it in `plan` or `plans`.
+5. **Someone who has prepaid all that they lack can head the contact list.** A member born 1967-03-10 has `self_paid` from 1988-03 to 1997-02, and from 2027-01 to 2027-12. They're `needs_back_payment`, with a deadline this month, while `plans` says that they have nothing to pay.
+6. **A plan can bill for months that the table will never count.** Make `self_paid` count toward only `amount` from 60 to 69. A member born 1960-06-10, with `self_paid` from 1990-01 to 1999-09, is told to pay for three months and claim in 2027-04. With those paid and recorded, on 2027-04-01 they're told to pay for three more. NOTES.md says that paying makes a month count. Should a table that disagrees be warned of?
+7. **A birth date that's far too early drops a member.** With no periods, someone born 1968-03-10 has a deadline this month. Typed as 1868-03-10, or with the placeholder 1900-01-01, they're `out_of_reach`.
+8. **A `max_age` of 999 is taken at its word.** An office might type it, since an empty one is refused. In the second `voluntary` row, it turns 1007 from `out_of_reach` to `needs_voluntary`, with a `last_chance` in 2951. `plans` then takes 79 s for 100,000 members, in place of 5 s.
+9. **A periods file with a mainframe's line ends (U+0085) can be read as empty.** Add a last column `note` to example/periods.csv, and end its lines that way. It's all taken as the header, so everyone has 0 months, and 1005 and 1006 leave the contact list. As with the first review's case 3, counting the members who have no periods would show it.
