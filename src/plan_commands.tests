@@ -1,5 +1,5 @@
-// These tests run the real main's plan commands on a small office, whose answers were worked out by
-// hand.
+// These tests run the real main's commands that rest on plans, on small offices whose answers were
+// worked out by hand.
 import csv
 import server/scenarios { CommandResult, run_command, write_file }
 import ./helpers
@@ -52,8 +52,8 @@ fn with_office(scene: fn()) {
   scenarios.run(main.main, autostart: false, files: files, scene)
 }
 
-fn keep_only(member_row: Str, period_rows: [Text]) {
-  write_file("members.csv", "member,name,born\n{member_row}")
+fn keep_only(member_rows: Str, period_rows: [Text]) {
+  write_file("members.csv", "member,name,born\n{member_rows}")
   write_file("periods.csv", "member,kind,from,to,status\n{period_rows.join("\n")}")
 }
 
@@ -325,5 +325,71 @@ test "no date is past the end of the calendar" with scenarios {
     )
     expect csv.rows(answer.stdout, ',')[1].join(",")
       == "1,9999-12-31,1,Ann,on_track,1,0,0,1,9999-12-31,'9999-12"
+  })
+}
+
+fn expect_contact_list(lines: Str) {
+  expect ask("contacts") == printed(lines)
+  expect ask("report").stdout.ends_with("\nContact list\n{lines}\n")
+}
+
+test "the contact list goes by the earlier of a gap's deadline and the last chance" with scenarios {
+  with_office(() => {
+    write_file(
+      "members.csv",
+      """
+        member,name,born
+        1,Abe,1957-06-10
+        2,Ito,1965-06-10
+        3,Tanaka,1968-03-10
+        4,Kato,1964-11-03
+        5,Mori,1958-09-12
+        6,Sato,1969-06-20
+        """,
+    )
+    write_file(
+      "periods.csv",
+      """
+        member,kind,from,to,status
+        1,self_paid,1990-01,1999-07,confirmed
+        2,self_paid,1990-01,1990-02,confirmed
+        2,self_paid,2024-01,2025-04,confirmed
+        3,self_paid,1988-03,1995-08,confirmed
+        4,employment,1985-04,1991-03,confirmed
+        5,self_paid,1980-01,1984-12,confirmed
+        5,employment,1985-01,1989-12,unverified
+        6,employment,1990-04,1996-03,confirmed
+        6,self_paid,2024-10,2025-03,confirmed
+        """,
+    )
+    expect_contact_list("""
+      rank  deadline    member  name    outlook             required  confirmed  repairable  spare  unverified
+         1  2027-01-31  1       Abe     needs_voluntary          120        115           0      0           0
+         2  2027-01-31  2       Ito     needs_voluntary          120         18           1      0           0
+         3  2027-01-31  3       Tanaka  needs_back_payment       120         90          25    129           0
+         4  2027-05-31  6       Sato    needs_back_payment       120         78          21    128           0
+         5  2030-11-30  4       Kato    needs_voluntary          120         72           0     46           0
+         6              5       Mori    needs_verification       120         60           0    -40          60
+      """)
+
+    // The other tables keep the gaps' own deadlines.
+    expect csv.rows(ask("members --csv").stdout, ',')[1..].map(row => "{row[10]}")
+      == ["", "2027-06-30", "2027-01-31", "", "", "2027-05-31"]
+    expect ask("months 2").stdout.contains("repairable       2027-06-30")
+  })
+}
+
+test "the contact list's deadline comes before the requirement rises" with scenarios {
+  with_office(() => {
+    rising = "required,2017-08,2027-03,60,,,,120\nrequired,2027-04,,60,,,,300"
+    write_file("rules.csv", usual_rules.replace("required,1961-04,,65,,,,120", rising))
+    keep_only("1,Abe,1967-01-10\n2,Ito,1980-06-10", [
+      "1,self_paid,2016-12,2026-06,confirmed", "2,employment,2015-01,2025-03,confirmed",
+    ])
+    expect_contact_list("""
+      rank  deadline    member  name  outlook             required  confirmed  repairable  spare  unverified
+         1  2027-03-31  1       Abe   needs_back_payment       120        115           6      3           0
+         2  2027-05-31  2       Ito   needs_back_payment       300        123          21    125           0
+      """)
   })
 }
