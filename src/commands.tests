@@ -56,7 +56,7 @@ fn amount_cell(shares: Int) -> Text {
   "{hundredths / 100}.{(hundredths % 100).zero_pad(2)}"
 }
 
-// A column means the same in every table that has it.
+// A column means the same in every table that has it, except for the contact list's deadline.
 fn Case.cell(self, column: Str) -> Text {
   match column {
     "member" => @person.id
@@ -78,14 +78,22 @@ fn Case.cell(self, column: Str) -> Text {
   }
 }
 
+// What the model says of one row of the contact list.
+data Listed { case: Case, deadline: time.Date? }
+
 // Sorts are stable, so the last one decides first.
-fn to_contact(cases: [Case]) -> List<Case> {
+fn to_contact(office: Office, cases: [Case]) -> List<Listed> {
   cases
     .filter(case => case.outlook().starts_with("needs_"))
-    .sorted_by(case => case.person.id)
-    .sorted_by(case => case.spare())
-    .sorted_by(case => case.cell("deadline"))
-    .sorted_by(case => case.sums.deadlines.is_empty())
+    .map(case => {
+      var dates = case.sums.deadlines
+      if case.plan(office)?.last_chance(office.today) is some(day) { dates.push(day) }
+      Listed { case, deadline: dates.min() }
+    })
+    .sorted_by(listed => listed.case.person.id)
+    .sorted_by(listed => listed.case.spare())
+    .sorted_by(listed => cell(listed.deadline))
+    .sorted_by(listed => listed.deadline is none)
 }
 
 fn voluntary_warning(office: Office) -> Text {
@@ -109,11 +117,16 @@ fn both_warnings(office: Office, cases: [Case]) -> Text {
 
 fn check_contacts(office: Office, cases: [Case]) {
   rows = ask_for_table(office, "contacts", both_warnings(office, cases))
-  listed = to_contact(cases)
+  listed = to_contact(office, cases)
   expect rows.size == listed.size
   for at, row in rows {
     for column, shown in row {
-      wanted = if column == "rank" { "{at + 1}" } else { listed[at].cell(column) }
+      wanted = match column {
+        "rank" => "{at + 1}"
+        "deadline" => cell(listed[at].deadline)
+        else => listed[at].case.cell(column)
+      }
+
       expect (column, shown) == (column, wanted)
     }
   }
@@ -146,7 +159,7 @@ fn check_report(office: Office, cases: [Case]) {
   expect report.count("Warning:") == Int(warned is not none) + Int(not warning.is_empty())
 
   expect report.ends_with(
-    if to_contact(cases).is_empty() {
+    if to_contact(office, cases).is_empty() {
       "\nThere is nobody to contact.\n"
     } else {
       "\nContact list\n{ask(office, "contacts").stdout}"
@@ -421,6 +434,29 @@ test "plans agrees with the model, under any table" (seed: Int) with scenarios {
   })
 }
 
+// Returns the dates under a column, with whose they are.
+fn dates_in(rows: [Row], column: Str) -> List<(Text, time.Date)> {
+  rows.filter_map(row => (text_at(row, "member"), try time.Date.parse(text_at(row, column))))
+}
+
+test "the contact list hides no date that another command gives a listed member" (seed: Int)
+    with scenarios {
+  office = offices.made_from(seed)
+  cases = cases_of(office) else return
+  with_office(office, () => {
+    warnings = both_warnings(office, cases)
+    listed = ask_for_table(office, "contacts", warnings)
+    shown = Map.of_pairs(dates_in(listed, "deadline"))
+    last_chances = dates_in(ask_for_table(office, "plans", warnings), "last_chance")
+    gaps = dates_in(ask_for_table(office, "members", voluntary_warning(office)), "deadline")
+    for (id, day) in last_chances + gaps {
+      if listed.any(row => text_at(row, "member") == id) {
+        expect shown.get(id) is some(deadline) and deadline <= day
+      }
+    }
+  })
+}
+
 fn plan_features(office: Office, case: Case) -> List<Text> {
   plan = case.plan(office) else return []
   var found = plan.taken().map(choice => choice.step)
@@ -476,8 +512,13 @@ fn features(office: Office) -> List<Text> {
     }
   }
 
-  for tied in to_contact(cases).chunks_by(case => case.cell("deadline")) {
-    spares = Set.of(tied.map(case => case.spare()))
+  contact_list = to_contact(office, cases)
+  if contact_list.any(listed => listed.deadline != listed.case.sums.deadlines.min()) {
+    found.push("listed by last chance")
+  }
+
+  for tied in contact_list.chunks_by(listed => listed.deadline) {
+    spares = Set.of(tied.map(listed => listed.case.spare()))
     if spares.size > 1 { found.push("spare breaks a tie") }
     if spares.size < tied.size { found.push("id breaks a tie") }
   }
@@ -495,6 +536,7 @@ test "each hard case is in at least one office in twenty" {
     "months come too late",
     "newer gap lapses first",
     "amount alone",
+    "listed by last chance",
     "spare breaks a tie",
     "id breaks a tie",
     "no voluntary now",
