@@ -15,6 +15,7 @@
 9. A member who carries out their plan has enough months to claim in `claim_from`. The plan holds exactly `lacking` different months, none already confirmed, and no payment whose date has passed.
 10. With the plan's `verify` and `prepaid` months, starting to pay on `last_chance` can still reach `required`, and starting a day later can't.
 11. Only a `needs_verification` member's plan relies on an unverified period, and nobody is asked to pay for a prepaid month.
+12. The contact list never hides a member's `last_chance` or gap deadline behind a later date or a blank.
 
 ## Other rules
 - A month earns nothing until it's over. The report's own month is a month ahead, even if it's prepaid or inside a period with no end. So prepaid months, and those of a job that goes on, count only once they're over.

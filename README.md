@@ -1,6 +1,6 @@
 # Pension Qualifying Months
 
-A command for a Japanese pension office. It classifies every month of each member's history under the office's own rule table, totals the members by outlook, and lists those who could still avoid falling short of a pension, with the nearest back-payment deadline first. It also says which months each member must pay for, and their last chance to start.
+A command for a Japanese pension office. It classifies every month of each member's history under the office's own rule table, totals the members by outlook, and lists those who could still avoid falling short of a pension, with the nearest deadline first. It also says which months each member must pay for, and their last chance to start.
 
 ## Running it
 
@@ -25,8 +25,8 @@ Contact list
 rank  deadline    member  name       outlook             required  confirmed  repairable  spare  unverified
    1  2027-01-31  1004    田中 美咲  needs_back_payment       120         90          25    129          12
    2  2027-05-31  1003    高橋 健    needs_back_payment       120         78          21    128           0
-   3              1006    渡辺 和子  needs_verification       120         60           0    -40          60
-   4              1005    伊藤 誠    needs_voluntary          120         72           0     46           0
+   3  2030-11-30  1005    伊藤 誠    needs_voluntary          120         72           0     46           0
+   4              1006    渡辺 和子  needs_verification       120         60           0    -40          60
 ```
 
 | Command | Prints |
@@ -40,7 +40,9 @@ rank  deadline    member  name       outlook             required  confirmed  re
 
 Each needs the three files. `--on` is the date of the report, which is otherwise today in Japan. After any command but `report`, `--csv` writes the table for a spreadsheet, with a `'` before any cell that it would run or change.
 
-The contact list has the three `needs_` outlooks. Members with no deadline come last, and among equals, those with the fewest months to spare come first. If a recorded month has no rule, `report` warns of that, and so do `contacts`, `plan` and `plans`, on standard error.
+The contact list has the three `needs_` outlooks. Its `deadline` is the earlier of the nearest gap's deadline and the member's `last_chance` in [`plans`](#plans), and is empty only if they have neither. After the first of those a gap can't be paid, and after the second the member can't reach `required`. `members` and `months` show only the gaps' own deadlines, so they may give a later date than the list, or none. Members with no deadline come last, and among equals, those with the fewest months to spare come first.
+
+If a recorded month has no rule, `report` warns of that, and so do `contacts`, `plan` and `plans`, on standard error.
 
 | Column | Means |
 |-|-|
@@ -48,12 +50,12 @@ The contact list has the three `needs_` outlooks. Members with no deadline come 
 | `confirmed`, `amount` | months toward eligibility, and toward the amount, from confirmed periods alone |
 | `unverified`, `unverified_amount` | what confirming the unverified periods would add. Some of those months may be `repairable` too |
 | `repairable`, `lapsed` | gaps that can still be paid, and gaps that can't |
-| `deadline` | the last day to pay the repairable gap that lapses first |
+| `deadline` | the last day to pay the repairable gap that lapses first. On the contact list, it's `last_chance` if that's earlier or there's no such gap |
 | `compulsory_ahead`, `voluntary_ahead` | months from this one on that can be paid for |
 | `spare` | `confirmed`, `repairable` and the months ahead that come in time, less `required` |
 | `no_rule` | months with a record that no rule covers, which earned nothing |
 
-It exits with 1 for bad data, naming each bad row of the first bad file, with 2 for a wrong command line, member or path, and with 3 if it can't write its output. 100,000 members with a million periods take about 2 seconds and 200 MB under the example table, and about 15 seconds under one of 440 rows. `plans` takes about twice as long.
+It exits with 1 for bad data, naming each bad row of the first bad file, with 2 for a wrong command line, member or path, and with 3 if it can't write its output. `members` takes about 2 seconds and 200 MB for 100,000 members with a million periods under the example table, and about 15 seconds under one of 440 rows. `report`, `contacts` and `plans` take about twice as long.
 
 ## Plans
 Everyone has a plan but the `qualified` and the `out_of_reach`. `lacking` is `required` less `confirmed`, and the plan takes that many months, from those that will be over while the member can still claim with `required`. It uses up each step before the next, and within a step takes the earliest month first, except for gaps.
@@ -143,15 +145,15 @@ A voluntary scheme may really end. If some month from the report's on has no `vo
 ## What's proved, and what's tested
 Proved, for any rules and periods once they've been read:
 - A month that is over counts at most once toward eligibility, and its share of the amount is the largest that one confirmed period gives it, under the rule for that month and age. The age is the number of birthdays that have come by the day after the month ends, and no month before birth is a gap.
-- A gap is repairable exactly while the window of its own month's rule is open, and has lapsed after that. A member's deadline is the nearest of their repairable gaps', and is never in a month that's over.
+- A gap is repairable exactly while the window of its own month's rule is open, and has lapsed after that. The deadline in `members` is the nearest of their repairable gaps', and is never in a month that's over.
 - `confirmed`, `amount`, `repairable`, `lapsed`, `no_rule` and the months ahead each add up just the months that were judged so, and `spare` counts no month twice.
 - Adding unverified periods, or repeating or reordering periods, changes no confirmed total, no count of gaps or of months ahead, and no gap's deadline. An unverified period can still change `required`, the outlook and the plan, and so move or remove `pay_by` and `last_chance`.
 - `unverified` and `unverified_amount` are exactly what confirming every period would add.
 - A member's requirement is the first, from the report's month on, that they can still meet, if need be by having periods confirmed. If they can meet none, it's just the first. They have none only if no requirement will ever cover their age.
-- A member has the first outlook, from `qualified` down to `needs_verification`, that gives them enough months while that requirement is in force. Anyone who `needs_back_payment` has a deadline.
+- A member has the first outlook, from `qualified` down to `needs_verification`, that gives them enough months while that requirement is in force. Anyone who `needs_back_payment` has a gap that can still be paid.
 - Nobody is `out_of_reach` who could claim in any month to come, by paying all that can be paid and having every past period confirmed. A month ahead counts here only if it has a `compulsory` or `voluntary` row, even if the member will be working then.
 - The totals by outlook count each member once, under their own outlook, and add up to the total below them.
-- The contact list holds each member with a `needs_` outlook once, and nobody else. It's in order of deadline, then of months to spare, then of id.
+- The contact list holds each member with a `needs_` outlook once, and nobody else. Its deadline is the earlier of their nearest gap's and their `last_chance`, and is missing only if both are. It's in order of deadline, then of months to spare, then of id.
 - The check behind the `voluntary` warning finds the first month, from the report's on, that has no such row at any age, whenever there is one.
 - Everyone but the `qualified` and the `out_of_reach` has a plan, of exactly `lacking` different months, none of them confirmed already. `claim_from` is the first month, from the report's on, in which they're all over and that `required` is in force. To claim then, the member must have paid for them, even if a `pay_by` is later.
 - Each month of a plan has the step and the `pay_by` that [Plans](#plans) gives it. Apart from gaps that are passed over, a plan uses up one step before another, and takes each step's months in the right order. Which step comes before which is only tested.
@@ -166,7 +168,7 @@ The proofs don't rule out a panic, and these are only tested:
 - Turning the files' text into rules, members and periods, which includes finding and naming the bad rows, and reading each line as a row of its own.
 - Which month is named when a table is refused.
 - Today's date in Japan, and the last day of a deadline's month.
-- That a summary in `plans` has its plan's own counts and dates, and the earliest `pay_by`, and which months share a row in `plan`.
+- That a summary in `plans` has its plan's own counts and `claim_from`, and the earliest `pay_by`, and which months share a row in `plan`.
 - That each command passes on the right date and members, and prints the right cells, warnings and exit code.
 
 To test what's printed, all six commands are run on made-up offices and compared with an independent model. Their tables have windows and requirements that change, and kinds that count in each of the four ways. What `months` prints is also added up, and compared with what `members` prints. Other offices have a break in their compulsory months or an unborn member, and every command has to refuse those. The made-up lives last a few years, so full-length histories are compared with the model separately, under the example table.

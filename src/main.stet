@@ -121,10 +121,8 @@ fn plan_all(
 
   // Each member who has a plan has one summary.
   claim if succeeds {
-    result.1.map(summary => summary.id)
-      == result.0
-        .filter(member => member.outlook is not :qualified | :out_of_reach)
-        .map(member => member.id)
+    result.1.map(summary => summary.assessed)
+      == result.0.filter(member => member.outlook is not :qualified | :out_of_reach)
   }
 
   var standings = List<Standing>(), summaries = List<Summary>()
@@ -168,16 +166,19 @@ fn run(options: Options) {
 
   now = calendar.month_of(today)
   output = match options.command {
-    :report => report.text(assess_all(members, now, office_rules), today, office_rules)
+    :report => {
+      (standings, summaries) = plan_all(members, now, office_rules)
+      report.text(standings, summaries, today, office_rules)
+    }
     :members(layout) => {
       standings = assess_all(members, now, office_rules)
       warn(report.voluntary_warning(office_rules, now))
       layout.show(tables.members(standings))
     }
     :contacts(layout) => {
-      standings = assess_all(members, now, office_rules)
+      (standings, summaries) = plan_all(members, now, office_rules)
       warn_of_missing_rules(standings, now, office_rules)
-      layout.show(tables.contact_list(contacts.ranked(standings)))
+      layout.show(tables.contact_list(contacts.ranked(summaries)))
     }
     :months(id, layout) => {
       member = find_member(members, id)

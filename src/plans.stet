@@ -4,13 +4,11 @@ import ./calendar { Month }
 import ./plan
 import ./records { Member }
 import ./rules { Rules }
-import ./standing { Outlook, Standing }
+import ./standing { Standing }
 
-// A plan without its months, of which an office has millions.
+// A member's standing, and their plan without its months, of which an office has millions.
 pub data Summary {
-  id: Text,
-  name: Text,
-  outlook: Outlook,
+  assessed: Standing,
   lacking: Int,
   verify: Int,
   prepaid: Int,
@@ -25,7 +23,8 @@ pub fn summary_of(member: Member, assessed: Standing, now: Month, office_rules: 
 
   claim (result is none) == (assessed.outlook is :qualified | :out_of_reach)
   claim if result is some(summary) {
-    summary.id == assessed.id
+    summary.assessed == assessed
+      and summary.last_chance == plan.of(member, assessed, now, office_rules)?.last_chance
       and summary.lacking == assessed.required - assessed.totals.confirmed
       and summary.verify + summary.prepaid + summary.to_pay == summary.lacking
   }
@@ -47,9 +46,7 @@ pub fn summary_of(member: Member, assessed: Standing, now: Month, office_rules: 
   proof steps_add_up(entries)
 
   Summary {
-    id: member.id,
-    name: member.name,
-    outlook: assessed.outlook,
+    assessed,
     lacking: entries.size,
     verify: entries.count(entry => entry.step is :verify),
     prepaid: entries.count(entry => entry.step is :prepaid),
@@ -69,14 +66,19 @@ pub fn ranked(unranked: [Summary]) -> List<Summary> {
   }
 
   unranked.sorted_by(summary => {
-    (summary.last_chance is none, summary.last_chance else 0, -summary.to_pay, summary.id[..])
+    (
+      summary.last_chance is none,
+      summary.last_chance else 0,
+      -summary.to_pay,
+      summary.assessed.id[..],
+    )
   })
 }
 
 spec fn is_more_urgent(summary: Summary, other: Summary) -> Bool {
   if summary.last_chance == other.last_chance {
     return summary.to_pay > other.to_pay
-      or (summary.to_pay == other.to_pay and summary.id < other.id)
+      or (summary.to_pay == other.to_pay and summary.assessed.id < other.assessed.id)
   }
 
   last = summary.last_chance else return false

@@ -3,11 +3,17 @@
 import time
 import ./calendar { Month }
 import ./contacts
+import ./plans { Summary }
 import ./rules { Rules }
 import ./standing { Standing }
 import ./tables
 
-pub fn text(standings: [Standing], today: time.Date, office_rules: Rules) -> Text {
+pub fn text(
+  standings: [Standing],
+  summaries: [Summary],
+  today: time.Date,
+  office_rules: Rules,
+) -> Text {
   var report = "Outlook on {today}\n{tables.outlooks(standings).aligned()}"
 
   unverified =
@@ -23,7 +29,7 @@ pub fn text(standings: [Standing], today: time.Date, office_rules: Rules) -> Tex
     report.add("\n{warning}\n")
   }
 
-  ranked = contacts.ranked(standings)
+  ranked = contacts.ranked(summaries)
   if ranked.is_empty() {
     report.add("\nThere is nobody to contact.\n")
   } else {

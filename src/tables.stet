@@ -3,6 +3,7 @@
 import csv
 import unicode
 import ./calendar
+import ./contacts
 import ./credit { Credit }
 import ./history { History }
 import ./plan { Entry }
@@ -96,7 +97,7 @@ pub fn members(standings: [Standing]) -> Table {
   Table { columns, rows }
 }
 
-pub fn contact_list(ranked: [Standing]) -> Table {
+pub fn contact_list(ranked: [Summary]) -> Table {
   columns: List<Column> = [
     numbers("rank"),
     dates("deadline"),
@@ -110,11 +111,12 @@ pub fn contact_list(ranked: [Standing]) -> Table {
     numbers("unverified"),
   ]
   var rows = List<List<Text>>()
-  for at, member in ranked {
+  for at, summary in ranked {
+    member = summary.assessed
     totals = member.totals
     rows.push([
       "{at + 1}",
-      deadline_cell(totals.next_deadline),
+      deadline_cell(contacts.deadline_of(summary)),
       member.id,
       member.name,
       member.outlook.name,
@@ -148,9 +150,9 @@ pub fn plan_list(ranked: [Summary]) -> Table {
     rows.push([
       "{at + 1}",
       deadline_cell(summary.last_chance),
-      summary.id,
-      summary.name,
-      summary.outlook.name,
+      summary.assessed.id,
+      summary.assessed.name,
+      summary.assessed.outlook.name,
       "{summary.lacking}",
       "{summary.verify}",
       "{summary.prepaid}",
