@@ -57,10 +57,8 @@ fn keep_only(member_rows: Str, period_rows: [Text]) {
   write_file("periods.csv", "member,kind,from,to,status\n{period_rows.join("\n")}")
 }
 
-fn ask(command: Str) -> CommandResult {
-  run_command(
-    "{command} --rules rules.csv --members members.csv --periods periods.csv --on 2027-01-07"
-  )
+fn ask(command: Str, on: Str = "2027-01-07") -> CommandResult {
+  run_command("{command} --rules rules.csv --members members.csv --periods periods.csv --on {on}")
 }
 
 fn printed(lines: Str, stderr: Str = "") -> CommandResult {
@@ -390,6 +388,27 @@ test "the contact list's deadline comes before the requirement rises" with scena
       rank  deadline    member  name  outlook             required  confirmed  repairable  spare  unverified
          1  2027-03-31  1       Abe   needs_back_payment       120        115           6      3           0
          2  2027-05-31  2       Ito   needs_back_payment       300        123          21    125           0
+      """)
+  })
+}
+
+// The requirement is about to fall. Abe and Ito can just reach 120 by paying, and Kato can't.
+test "an unverified period doesn't hide a last chance" with scenarios {
+  with_office(() => {
+    falling = "required,1961-04,2017-07,65,,,,300\nrequired,2017-08,,65,,,,120"
+    write_file("rules.csv", usual_rules.replace("required,1961-04,,65,,,,120", falling))
+    keep_only("1,Abe,1950-06-10\n2,Ito,1950-06-10\n3,Kato,1950-06-10", [
+      "1,self_paid,1980-01,1986-07,confirmed",
+      "2,self_paid,1980-01,1986-07,confirmed",
+      "2,employment,1990-01,2009-12,unverified",
+      "3,self_paid,1980-01,1986-06,confirmed",
+      "3,employment,1990-01,2009-12,unverified",
+    ])
+    expect ask("plans", on: "2017-01-07") == printed("""
+      rank  last_chance  member  name  outlook             lacking  verify  prepaid  to_pay  pay_by      claim_from
+         1  2017-01-31   1       Abe   needs_voluntary          41       0        0      41  2017-01-31  2020-06
+         2  2017-01-31   2       Ito   needs_voluntary          41       0        0      41  2017-01-31  2020-06
+         3               3       Kato  needs_verification      222     222        0       0              2017-01
       """)
   })
 }
