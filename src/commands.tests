@@ -457,6 +457,35 @@ test "the contact list hides no date that another command gives a listed member"
   })
 }
 
+// Returns each member's required, outlook and last_chance.
+fn prospects(office: Office) -> List<(Text, Text, time.Date?)> {
+  var found = List<(Text, Text, time.Date?)>()
+  cases = cases_of(office) else return []
+  with_office(office, () => {
+    plans = ask_for_table(office, "plans", both_warnings(office, cases))
+    last_chances = Map.of_pairs(dates_in(plans, "last_chance"))
+    found = ask_for_table(office, "members", voluntary_warning(office)).map(row => {
+      (text_at(row, "required"), text_at(row, "outlook"), last_chances.get(text_at(row, "member")))
+    })
+  })
+
+  found
+}
+
+test "unverified periods change nothing for a member who can qualify without them" (seed: Int)
+    with scenarios {
+  office = offices.made_from(seed)
+  people = office.people.map(person => Person {
+    ..person,
+    records: person.records.filter(record => record.is_confirmed),
+  })
+
+  with_them = prospects(office)
+  for at, without in prospects(Office { ..office, people }) {
+    if without.1 != "out_of_reach" { expect with_them[at] == without }
+  }
+}
+
 fn plan_features(office: Office, case: Case) -> List<Text> {
   plan = case.plan(office) else return []
   var found = plan.taken().map(choice => choice.step)
@@ -483,6 +512,12 @@ fn plan_features(office: Office, case: Case) -> List<Text> {
   found
 }
 
+fn could_meet(office: Office, person: Person, required: Int) -> Bool {
+  rules =
+    office.rules.filter(rule => rule.says is not :required(_) or rule.says == :required(required))
+  model.goal_of(person, rules, office.today) is some(goal) and goal.sums.if_all_verified >= required
+}
+
 // Names the hard cases that an office has.
 fn features(office: Office) -> List<Text> {
   cases = cases_of(office) else return ["no requirement"]
@@ -502,7 +537,13 @@ fn features(office: Office) -> List<Text> {
     required = case.goal.required
     if ahead.any(chance => chance.required < required) { found.push("requirement falls") }
     if ahead.any(chance => chance.required > required) { found.push("requirement rises") }
-    if ahead[0].required != required { found.push("held to a later requirement") }
+    if ahead[0].required != required {
+      found.push("held to a later requirement")
+      if could_meet(office, case.person, ahead[0].required) {
+        found.push("verifying would meet an earlier requirement")
+      }
+    }
+
     if case.outlook() != case.sums.outlook(required) { found.push("months come too late") }
     if not case.sums.deadlines.is_sorted() { found.push("newer gap lapses first") }
 
@@ -533,6 +574,7 @@ test "each hard case is in at least one office in twenty" {
     "requirement falls",
     "requirement rises",
     "held to a later requirement",
+    "verifying would meet an earlier requirement",
     "months come too late",
     "newer gap lapses first",
     "amount alone",

@@ -141,7 +141,10 @@ pub fn goal_of(person: Person, rules: [Rule], today: time.Date) -> Goal? {
   })
 
   met = goals.filter(goal => goal.sums.if_all_verified >= goal.required).map(goal => goal.required)
-  first = try (goals.first_where(goal => met.has(goal.required)) else goals.first())
+  met_unaided =
+    goals.filter(goal => goal.sums.if_volunteering >= goal.required).map(goal => goal.required)
+  wanted = if met_unaided.is_empty() { met } else { met_unaided }
+  first = try (goals.first_where(goal => wanted.has(goal.required)) else goals.first())
   try goals.last_where(goal => goal.required == first.required)
 }
 

@@ -30,6 +30,7 @@ pub fn made_from(seed: Int, allows_slips: Bool = false) -> Office {
     }
   }
 
+  people.push(maker.wholly_unverified(people[0].born))
   Office { rules, people, today }
 }
 
@@ -145,6 +146,13 @@ fn Maker.recent_unverified(edit self, born: time.Date, today: time.Date) -> Reco
 
   kind = Kind.all[@rng.below(Kind.all.size)]
   Record { kind, from, to: later(from, @rng.below(6)), is_confirmed: false }
+}
+
+// The others seldom have enough unverified months to bring another requirement within reach.
+fn Maker.wholly_unverified(edit self, born: time.Date) -> Person {
+  kind = Kind.all[@rng.below(Kind.all.size)]
+  record = Record { kind, from: born.year_month(), to: none, is_confirmed: false }
+  Person { id: "U", born, records: [record] }
 }
 
 pub fn cell<T: Shown>(value: T?) -> Text {

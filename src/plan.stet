@@ -1,6 +1,6 @@
 // Chooses the months that would take one member to their requirement.
 
-part plan_rules
+part plan_lemmas, plan_rules
 
 import ./calendar { Month }
 import ./history

@@ -65,7 +65,16 @@ pub fn assess(member: Member, now: Month, office_rules: Rules) -> Standing {
     }
   }
 
-  // Anyone else who does what their outlook asks has enough, in a month when that's required.
+  // Nobody is left to rely on an unverified period who could have enough by paying.
+  claim if succeeds and result.outlook is :needs_verification {
+    every claimed: Month {
+      if claimed >= now and needed_in(claimed, member.born, office_rules) is some(needed) {
+        over_by(whole_life, claimed).count(month => counts_by_paying_all(month)) < needed
+      }
+    }
+  }
+
+  // Anyone not out of reach who does what their outlook asks has enough, while that's required.
   claim if succeeds and result.outlook is not :out_of_reach {
     any claimed: Month {
       claimed >= now

@@ -60,6 +60,24 @@ proof fn same_deadlines(a: [Verdict], b: [Verdict]) {
   if a.size > 0 { same_deadlines(a[..a.size - 1], b[..b.size - 1]) }
 }
 
+// If a member can qualify without their unverified periods, none changes what they're held to, or
+// their outlook.
+pub proof fn outlook_rests_on_confirmed_periods(
+  a: Member,
+  b: Member,
+  of_a: Standing,
+  of_b: Standing,
+  now: Month,
+  office_rules: Rules,
+) {
+  require verdict.have_same_confirmed(a, b)
+  require of_a == assess(a, now, office_rules)
+  require of_b == assess(b, now, office_rules)
+  require of_a.outlook is not :needs_verification | :out_of_reach
+
+  claim of_b.required == of_a.required and of_b.outlook == of_a.outlook
+}
+
 // The unverified totals are exactly what confirming every period would add.
 pub proof fn verifying_adds_the_unverified_totals(
   member: Member,
