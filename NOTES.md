@@ -16,6 +16,7 @@
 10. With the plan's `verify` and `prepaid` months, starting to pay on `last_chance` can still reach `required`, and starting a day later can't.
 11. Only a `needs_verification` member's plan relies on an unverified period, and nobody is asked to pay for a prepaid month.
 12. The contact list never hides a member's `last_chance` or gap deadline behind a later date or a blank.
+13. For anyone who can qualify without their unverified periods, those periods never change `required`, the outlook or `last_chance`.
 
 ## Other rules
 - A month earns nothing until it's over. The report's own month is a month ahead, even if it's prepaid or inside a period with no end. So prepaid months, and those of a job that goes on, count only once they're over.
@@ -26,7 +27,7 @@
 - Compulsory rows that stop for only some ages, or that begin after the report's month, are accepted without a warning, since the law could do either.
 - The calendar ends with 9999-12, so a `to` of that month is the same as no end, and such a period is never `prepaid`.
 - A member can claim in any month, from the report's on, in which a `required` row covers their age. If there's none, the run stops with 1, except for `months`, which needs none.
-- A member is held to the first requirement that they can still meet, if need be by having periods confirmed, or else just to the first. Their outlook and `spare` leave out months that won't be over while they can still claim with that number.
+- A member's outlook and `spare` leave out months that won't be over while they can still claim with their `required`.
 - Qualified and on-track members stay off the contact list, even with a repairable gap or no months yet.
 - A month with only an unverified record stays a gap until the record is confirmed.
 - A plan takes gaps in the order of their own deadlines, even where the end of a requirement gives several the same `pay_by`.

@@ -46,7 +46,7 @@ If a recorded month has no rule, `report` warns of that, and so do `contacts`, `
 
 | Column | Means |
 |-|-|
-| `required` | the months needed. If the table changes that, it's the first number that the member can still reach |
+| `required` | the months needed. If the table changes that, it's the first number that the member can still reach without any unverified period. Failing that, it's the first that confirming would let them reach, or else just the first |
 | `confirmed`, `amount` | months toward eligibility, and toward the amount, from confirmed periods alone |
 | `unverified`, `unverified_amount` | what confirming the unverified periods would add. Some of those months may be `repairable` too |
 | `repairable`, `lapsed` | gaps that can still be paid, and gaps that can't |
@@ -147,11 +147,11 @@ Proved, for any rules and periods once they've been read:
 - A month that is over counts at most once toward eligibility, and its share of the amount is the largest that one confirmed period gives it, under the rule for that month and age. The age is the number of birthdays that have come by the day after the month ends, and no month before birth is a gap.
 - A gap is repairable exactly while the window of its own month's rule is open, and has lapsed after that. The deadline in `members` is the nearest of their repairable gaps', and is never in a month that's over.
 - `confirmed`, `amount`, `repairable`, `lapsed`, `no_rule` and the months ahead each add up just the months that were judged so, and `spare` counts no month twice.
-- Adding unverified periods, or repeating or reordering periods, changes no confirmed total, no count of gaps or of months ahead, and no gap's deadline. An unverified period can still change `required`, the outlook and the plan, and so move or remove `pay_by` and `last_chance`.
+- Adding unverified periods, or repeating or reordering periods, changes no confirmed total, no count of gaps or of months ahead, and no gap's deadline. For anyone who can qualify without their unverified periods, it doesn't change `required`, the outlook or `last_chance` either. It may still change which months their plan takes.
 - `unverified` and `unverified_amount` are exactly what confirming every period would add.
-- A member's requirement is the first, from the report's month on, that they can still meet, if need be by having periods confirmed. If they can meet none, it's just the first. They have none only if no requirement will ever cover their age.
+- A member's requirement is the first, from the report's month on, that they can still meet without any unverified period. If there's none, it's the first that confirming would let them meet, or else just the first. They have none only if no requirement will ever cover their age.
 - A member has the first outlook, from `qualified` down to `needs_verification`, that gives them enough months while that requirement is in force. Anyone who `needs_back_payment` has a gap that can still be paid.
-- Nobody is `out_of_reach` who could claim in any month to come, by paying all that can be paid and having every past period confirmed. A month ahead counts here only if it has a `compulsory` or `voluntary` row, even if the member will be working then.
+- Nobody is `out_of_reach` who could claim in any month to come, by paying all that can be paid and having every past period confirmed. A month ahead counts here only if it has a `compulsory` or `voluntary` row, even if the member will be working then. In the same way, nobody `needs_verification` who could claim by paying alone.
 - The totals by outlook count each member once, under their own outlook, and add up to the total below them.
 - The contact list holds each member with a `needs_` outlook once, and nobody else. Its deadline is the earlier of their nearest gap's and their `last_chance`, and is missing only if both are. It's in order of deadline, then of months to spare, then of id.
 - The check behind the `voluntary` warning finds the first month, from the report's on, that has no such row at any age, whenever there is one.

@@ -178,12 +178,15 @@ pub fn assess(member: Member, now: Month, office_rules: Rules) -> Standing {
   proof later_months_only_add(months, earlier.size)
   proof deadline_belongs_to_a_gap(months)
 
-  // A member who can't meet this requirement can't meet any.
+  // A member who can't meet this requirement can't meet any, with verifying or without.
   prove every claimed: Month {
-    if outlook is :out_of_reach
-        and claimed >= now
-        and needed_in(claimed, member.born, office_rules) is some(needed) {
-      over_by(life, claimed).count(month => could_count(month)) < needed
+    if claimed >= now and needed_in(claimed, member.born, office_rules) is some(needed) {
+      (if outlook is :out_of_reach {
+        over_by(life, claimed).count(month => could_count(month)) < needed
+      })
+        and (if outlook is :needs_verification {
+          over_by(life, claimed).count(month => counts_by_paying_all(month)) < needed
+        })
     }
   } by {
     no_chance_is_missed(member.born, life, now, office_rules, claimed)
@@ -199,22 +202,26 @@ pub fn assess(member: Member, now: Month, office_rules: Rules) -> Standing {
   }
 }
 
-// A member is held to the first requirement that they can still meet, or else just to the first.
+// A member is held to the first requirement that they can still meet by paying. Failing that, it's
+// the first that verifying would let them meet, or else just the first.
 fn required_of(born: time.Date, life: History, now: Month, office_rules: Rules) -> MonthCount? {
   claim (result is none)
     == every month: Month { month < now or needed_in(month, born, office_rules) is none }
 
-  // One is passed over only if it can't be met, and for one that can.
+  // One is passed over only for one that can be met with less.
   claim every month: Month {
     if result is some(required)
         and month >= now
         and needed_in(month, born, office_rules) is some(needed) {
-      if can_meet(needed, born, life, office_rules) {
-        can_meet(required, born, life, office_rules)
-          and applies_between(required, now, month, born, office_rules)
+      is_no_later = applies_between(required, now, month, born, office_rules)
+      by_paying = can_meet(required, born, life, office_rules, may_verify: false)
+      by_verifying = can_meet(required, born, life, office_rules, may_verify: true)
+      if can_meet(needed, born, life, office_rules, may_verify: false) {
+        by_paying and is_no_later
+      } else if can_meet(needed, born, life, office_rules, may_verify: true) {
+        by_paying or (by_verifying and is_no_later)
       } else {
-        can_meet(required, born, life, office_rules)
-          or applies_between(required, now, month, born, office_rules)
+        by_paying or by_verifying or is_no_later
       }
     }
   }
@@ -224,17 +231,33 @@ fn required_of(born: time.Date, life: History, now: Month, office_rules: Rules) 
   }
 
   ahead = requirement.ahead(born, now, office_rules)
-  within_reach = ahead.first_where(next => can_meet(next.months, born, life, office_rules))
-  (within_reach else ahead.first())?.months
+  chosen = ahead.first_where(
+    next => can_meet(next.months, born, life, office_rules, may_verify: false)
+  )
+    else ahead.first_where(
+      next => can_meet(next.months, born, life, office_rules, may_verify: true)
+    )
+    else ahead.first()
+  chosen?.months
 }
 
-fn can_meet(required: MonthCount, born: time.Date, life: History, office_rules: Rules) -> Bool {
+fn can_meet(
+  required: MonthCount,
+  born: time.Date,
+  life: History,
+  office_rules: Rules,
+  may_verify: Bool,
+) -> Bool {
   spec in_time = over_by(life, requirement.last_month(required, born, office_rules))
-  claim result == (in_time.count(month => could_count(month)) >= required)
+  claim if may_verify {
+    result == (in_time.count(month => could_count(month)) >= required)
+  } else {
+    result == (in_time.count(month => counts_by_paying_all(month)) >= required)
+  }
 
   usable = in_time_for(required, born, life, office_rules).count(month => {
     month.earned.confirmed.is_qualifying
-      or month.awaits_verification()
+      or (may_verify and month.awaits_verification())
       or month.payment is not :not_due | :lapsed(_)
   })
 

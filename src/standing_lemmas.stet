@@ -76,6 +76,68 @@ pub proof fn outlook_rests_on_confirmed_periods(
   require of_a.outlook is not :needs_verification | :out_of_reach
 
   claim of_b.required == of_a.required and of_b.outlook == of_a.outlook
+
+  spec life_a = history.of(a, now, office_rules)
+  spec life_b = history.of(b, now, office_rules)
+  prove every at in 0..life_a.verdicts.size {
+    life_a.verdicts[at].earned.confirmed == life_b.verdicts[at].earned.confirmed
+      and life_a.verdicts[at].payment == life_b.verdicts[at].payment
+  } by {
+    verdict.only_confirmed_periods_matter(a, b, life_a.first + at, now, office_rules)
+  }
+
+  prove can_meet(of_a.required, a.born, life_a, office_rules, may_verify: false)
+  same_requirement(a.born, life_a, life_b, now, office_rules)
+  prove of_b.required == of_a.required
+  spec last_claim = requirement.last_month(of_a.required, a.born, office_rules)
+  same_by_paying(over_by(life_a, last_claim), over_by(life_b, last_claim))
+  same_counts(life_a.verdicts, life_b.verdicts)
+}
+
+proof fn same_requirement(
+  born: time.Date,
+  a: History,
+  b: History,
+  now: Month,
+  office_rules: Rules,
+) {
+  require a.first == b.first and a.verdicts.size == b.verdicts.size
+  require every at in 0..a.verdicts.size {
+    a.verdicts[at].earned.confirmed == b.verdicts[at].earned.confirmed
+      and a.verdicts[at].payment == b.verdicts[at].payment
+  }
+
+  claim if required_of(born, a, now, office_rules) is some(required)
+      and can_meet(required, born, a, office_rules, may_verify: false) {
+    required_of(born, b, now, office_rules) == required
+  }
+
+  spec ahead = requirement.ahead(born, now, office_rules)
+  prove every next in ahead {
+    can_meet(next.months, born, a, office_rules, may_verify: false)
+      == can_meet(next.months, born, b, office_rules, may_verify: false)
+  } by {
+    spec last = requirement.last_month(next.months, born, office_rules)
+    same_by_paying(over_by(a, last), over_by(b, last))
+  }
+
+  prove ahead.first_where(next => can_meet(next.months, born, a, office_rules, may_verify: false))
+    == ahead.first_where(next => can_meet(next.months, born, b, office_rules, may_verify: false))
+}
+
+proof fn same_by_paying(a: [Verdict], b: [Verdict]) {
+  require a.size == b.size
+  require every at in 0..a.size {
+    a[at].earned.confirmed == b[at].earned.confirmed and a[at].payment == b[at].payment
+  }
+
+  claim a.count(month => counts_by_paying_on(month)) == b.count(month => counts_by_paying_on(month))
+  claim a.count(month => counts_by_back_paying(month))
+    == b.count(month => counts_by_back_paying(month))
+  claim a.count(month => counts_by_paying_all(month))
+    == b.count(month => counts_by_paying_all(month))
+
+  if a.size > 0 { same_by_paying(a[..a.size - 1], b[..b.size - 1]) }
 }
 
 // The unverified totals are exactly what confirming every period would add.
@@ -169,7 +231,9 @@ proof fn deadline_belongs_to_a_gap(months: [Verdict]) {
 proof fn waiting_loses_no_month(life: History, earlier: Int, later: Int) {
   claim if earlier <= later {
     over_by(life, earlier).count(month => could_count(month))
-      <= over_by(life, later).count(month => could_count(month))
+        <= over_by(life, later).count(month => could_count(month))
+      and over_by(life, earlier).count(month => counts_by_paying_all(month))
+        <= over_by(life, later).count(month => counts_by_paying_all(month))
   }
 }
 
@@ -185,7 +249,15 @@ proof fn no_chance_is_missed(
       and needed_in(claimed, born, office_rules) is some(needed)
       and over_by(life, claimed).count(month => could_count(month)) >= needed {
     required_of(born, life, now, office_rules) is some(required)
-      and can_meet(required, born, life, office_rules)
+      and can_meet(required, born, life, office_rules, may_verify: true)
+  }
+
+  // If they could do it by paying, they can meet that one by paying.
+  claim if claimed >= now
+      and needed_in(claimed, born, office_rules) is some(needed)
+      and over_by(life, claimed).count(month => counts_by_paying_all(month)) >= needed {
+    required_of(born, life, now, office_rules) is some(required)
+      and can_meet(required, born, life, office_rules, may_verify: false)
   }
 
   if needed_in(claimed, born, office_rules) is some(needed) {
