@@ -52,4 +52,8 @@ pub fn unborn(born: Str, on: Str) -> Text {
   "born must be on or before the report's date, {on}, not \"{born}\""
 }
 
+pub fn far_off(to: Str, latest: Str) -> Text {
+  "to must be {latest} or earlier, not \"{to}\". For no end, leave `to` empty"
+}
+
 pub const line_break = "a cell has a line break in it, perhaps after a lone quote mark"

@@ -334,3 +334,35 @@ test "a request that can't be met exits with 2" with scenarios {
       == CommandResult { exit_code: 2, stderr: "gone.csv: no such file or folder\n" }
   })
 }
+
+test "a period that ends over 120 months ahead is a bad row, in every command" with scenarios {
+  with_example(() => {
+    write_file(
+      "periods.csv",
+      """
+        member,kind,from,to,status
+        1004,self_paid,1988-03,2095-08,confirmed
+        1002,employment,2026-04,2037-01,confirmed
+        1002,employment,2026-04,2037-02,unverified
+        1002,employment,2026-04,2099-12,confirmed
+        1002,employment,2026-04,9999-11,confirmed
+        1002,employment,2026-04,9999-12,confirmed
+        1002,employment,2026-04,,confirmed
+        """,
+    )
+    expect_every_command_refuses("""
+      periods.csv: line 2: {helpers.far_off("2095-08", latest: "2037-01")}
+      periods.csv: line 4: {helpers.far_off("2037-02", latest: "2037-01")}
+      periods.csv: line 5: {helpers.far_off("2099-12", latest: "2037-01")}
+      periods.csv: line 6: {helpers.far_off("9999-11", latest: "2037-01")}
+      """)
+  })
+}
+
+test "a rule may end any number of months ahead" with scenarios {
+  with_example(() => {
+    rules_text = helpers.example_rules.replace("self_paid,1961-04,,", "self_paid,1961-04,2099-12,")
+    write_file("rules.csv", rules_text)
+    expect ask("contacts") == printed(example_contacts)
+  })
+}

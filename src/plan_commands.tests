@@ -412,3 +412,16 @@ test "an unverified period doesn't hide a last chance" with scenarios {
       """)
   })
 }
+
+test "a period may be prepaid for 120 months ahead, and 9999-12 is no end" with scenarios {
+  with_office(() => {
+    keep_only("1,Abe,1990-06-10\n2,Ito,1990-06-10", [
+      "1,employment,2026-04,2037-01,confirmed", "2,employment,2026-04,9999-12,confirmed",
+    ])
+    expect ask("plans") == printed("""
+      rank  last_chance  member  name  outlook   lacking  verify  prepaid  to_pay  pay_by      claim_from
+         1  2051-11-30   2       Ito   on_track      111       0        0     111  2029-02-28  2055-06
+         2               1       Abe   on_track      111       0      111       0              2055-06
+      """)
+  })
+}
