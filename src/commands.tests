@@ -195,7 +195,11 @@ fn refusal(office: Office) -> Text {
   match model.compulsion(office.rules) {
     :absent => "rules.csv: the table has no compulsory row\n"
     :leaves_out(month) => "rules.csv: {helpers.compulsory_break("{month}")}\n"
-    :unbroken => unborn_rows(office)
+    :unbroken => if unborn_rows(office).is_empty() {
+      far_off_rows(office)
+    } else {
+      unborn_rows(office)
+    }
   }
 }
 
@@ -205,6 +209,18 @@ fn unborn_rows(office: Office) -> Text {
     if person.born <= office.today { continue }
     message = helpers.unborn("{person.born}", on: "{office.today}")
     messages.add("members.csv: line {at + 2}: {message}\n")
+  }
+
+  messages
+}
+
+fn far_off_rows(office: Office) -> Text {
+  latest = time.YearMonth { year: office.today.year + 10, month: office.today.month }
+  var messages = ""
+  for at, row in csv.rows(office.periods_file(), ',') {
+    if time.YearMonth.parse(row[2]) is some(to) and to > latest {
+      messages.add("periods.csv: line {at + 1}: {helpers.far_off("{to}", latest: "{latest}")}\n")
+    }
   }
 
   messages
@@ -225,7 +241,7 @@ test "every command refuses an office with a slip" (seed: Int) with scenarios {
 
 test "each slip is in at least one in twenty of the offices that may have one" {
   said = List.filled_by(200, seed => refusal(offices.made_from(seed, allows_slips: true)))
-  slip = each("no compulsory row", "leave out", "born must be")
+  slip = each("no compulsory row", "leave out", "born must be", "to must be")
   expect said.count(messages => messages.contains(slip)) >= 10
 }
 

@@ -64,6 +64,9 @@ claim before history.of(_, _, office_rules) { office_rules.stays_compulsory() }
 // Nor is one judged for a member who was born after the report's month.
 claim before history.of(member, now, _) { calendar.month_of(member.born) <= now }
 
+// Nor for one with a period that's said to end more than ten years after it.
+claim before history.of(member, now, _) { records.ends_are_believable(member, now) }
+
 fn load<T: Owned>(name: Str, path: Path, parse: fn(Str) -> T fails sheet.Refused) -> T {
   contents = io.read(path) catch e {
     fail Stopped { exit_code: bad_request, messages: ["{name}: {e.reason}"] }

@@ -13,7 +13,7 @@ const ids: [Str] = ["7", "07", "10", "9", "A1", "a1", "甲"]
 // These lead up to both ends of the calendar, and to centuries with and without a leap day.
 const first_years = [0, 1896, 1996, 2020, 9960]
 
-// Every date in an office is in the ten years or so from `epoch`.
+// Every date in an office is in the ten years or so from `epoch`, but for the end of a long record.
 type Maker { rng: random.Rng, epoch: time.YearMonth, allows_slips: Bool }
 
 // With `allows_slips`, the office may be one that the program has to refuse.
@@ -27,6 +27,12 @@ pub fn made_from(seed: Int, allows_slips: Bool = false) -> Office {
   for edit person in people {
     if maker.rng.chance(0.4) {
       person.records.push(maker.recent_unverified(person.born, today))
+    }
+  }
+
+  for edit person in people {
+    if allows_slips and maker.rng.chance(0.5) {
+      person.records.push(maker.long_record(person.born, today))
     }
   }
 
@@ -146,6 +152,17 @@ fn Maker.recent_unverified(edit self, born: time.Date, today: time.Date) -> Reco
 
   kind = Kind.all[@rng.below(Kind.all.size)]
   Record { kind, from, to: later(from, @rng.below(6)), is_confirmed: false }
+}
+
+// It ends about ten years ahead, on either side of the limit, or long after that.
+fn Maker.long_record(edit self, born: time.Date, today: time.Date) -> Record {
+  ahead = [119, 120, 121, @rng.between(122, 400)][@rng.below(4)]
+  Record {
+    kind: Kind.all[@rng.below(Kind.all.size)],
+    from: born.year_month(),
+    to: later(today.year_month(), ahead),
+    is_confirmed: @rng.chance(0.5),
+  }
 }
 
 // The others seldom have enough unverified months to bring another requirement within reach.

@@ -63,3 +63,10 @@ fn read_period(row: Row, office_rules: Rules) -> Period {
     Status.from_name(row.cell("status")) else fail row.expected("status", "confirmed or unverified")
   Period { kind, first, last, status }
 }
+
+// Each period has no end, or ends within ten years of the report's month.
+pub spec fn ends_are_believable(member: Member, now: Month) -> Bool {
+  every period in member.periods {
+    period.last == calendar.last_month or period.last - now <= 10 * 12
+  }
+}
