@@ -10,7 +10,7 @@
 4. An unverified period never changes a confirmed total, and never hides a deadline.
 5. Everyone who is heading to fall short and can still avoid it is on the contact list, once, with the nearest deadline first.
 6. No report is made from input that was only partly understood.
-7. No report is made from a table whose compulsory months break off, or for someone who isn't born yet.
+7. No report is made from a table whose compulsory months break off, for someone who isn't born yet, or from a period whose end is more than 120 months ahead.
 8. In an accepted file, each line after the header that isn't blank is read as one row of its own.
 9. A member who carries out their plan has enough months to claim in `claim_from`. The plan holds exactly `lacking` different months, none already confirmed, and no payment whose date has passed.
 10. With the plan's `verify` and `prepaid` months, starting to pay on `last_chance` can still reach `required`, and starting a day later can't.

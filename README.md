@@ -122,8 +122,8 @@ All are UTF-8 CSV with a header, as in [example/](example/). Other columns are i
 A row or header with a line break inside any cell, read or not, is bad, and is named by the line that it starts on. That catches a lone `"` used as a ditto mark. Quoted commas, doubled quotes and CRLF line ends are accepted.
 
 - **Members:** `member,name,born`. A member born after the report's date is a bad row. Birth on that very date is accepted.
-- **Periods:** `member,kind,from,to,status`. The status is `confirmed` or `unverified`. Periods may overlap.
-- **Rules:** `rule,from,to,min_age,max_age,counts_toward,share,months`. A row holds for those months and ages, and an empty age is no limit. Two rows on one subject can't share a month and an age. The example is an illustration, so supply the office's own.
+- **Periods:** `member,kind,from,to,status`. The status is `confirmed` or `unverified`. Periods may overlap. A period whose `to` is more than 120 months after the report's month is a bad row, whatever its status. Leave `to` empty for no end, or write 9999-12. A nearer slip, such as 2035-08 for 2025-08, isn't noticed.
+- **Rules:** `rule,from,to,min_age,max_age,counts_toward,share,months`. A row holds for those months and ages, and an empty age is no limit. Two rows on one subject can't share a month and an age. A rule's `to` may be any number of months ahead. The example is an illustration, so supply the office's own.
 
 | `rule` | Says | Also fill in |
 |-|-|-|
@@ -162,7 +162,7 @@ Proved, for any rules and periods once they've been read:
 - With the plan's `verify` and `prepaid` months, someone who starts paying in the month of `last_chance` can reach `required`, though perhaps with other months than the plan's. Someone who starts in a later month can't.
 - Each member with a plan has one summary for `plans`, whose `verify`, `prepaid` and `to_pay` add up to `lacking`. The summaries are in order of `last_chance`, then of `to_pay`, then of id.
 
-It's also proved that no report or table is printed until all three files have been read, nor if a row in one was found to be bad. No month is judged under a table whose compulsory months break off for all ages at once, or that has none, and that check refuses no other table. No accepted member was born after the date that their file is checked against, and no month is judged for one born after the report's month.
+It's also proved that no report or table is printed until all three files have been read, nor if a row in one was found to be bad. No month is judged under a table whose compulsory months break off for all ages at once, or that has none, and that check refuses no other table. No accepted member was born after the date that their file is checked against, and no month is judged for one born after the report's month, or with a period whose end is more than 120 months after it.
 
 The proofs don't rule out a panic, and these are only tested:
 - Turning the files' text into rules, members and periods, which includes finding and naming the bad rows, and reading each line as a row of its own.
@@ -171,4 +171,4 @@ The proofs don't rule out a panic, and these are only tested:
 - That a summary in `plans` has its plan's own counts and `claim_from`, and the earliest `pay_by`, and which months share a row in `plan`.
 - That each command passes on the right date and members, and prints the right cells, warnings and exit code.
 
-To test what's printed, all six commands are run on made-up offices and compared with an independent model. Their tables have windows and requirements that change, and kinds that count in each of the four ways. What `months` prints is also added up, and compared with what `members` prints. Other offices have a break in their compulsory months or an unborn member, and every command has to refuse those. The made-up lives last a few years, so full-length histories are compared with the model separately, under the example table.
+To test what's printed, all six commands are run on made-up offices and compared with an independent model. Their tables have windows and requirements that change, and kinds that count in each of the four ways. What `months` prints is also added up, and compared with what `members` prints. Other offices have a break in their compulsory months, an unborn member or a period that ends too far ahead, and every command has to refuse those. The made-up lives last a few years, so full-length histories are compared with the model separately, under the example table.

@@ -22,13 +22,14 @@ pub fn problem_lines(refused: sheet.Refused) -> List<Text> {
   refused.problems.map(problem => "{problem.describe().trim_prefix("line ")}")
 }
 
-// Each period is `kind,from,to,status`, with a kind from the example table.
+// Each period is `kind,from,to,status`, with a kind from the example table. It may end at any time.
 pub fn member_with(born: Str, periods: [Str], id: Str = "1") -> Member {
   var members = records.parse_members("member,name,born\n{id},Ann,{born}", date(born))
   rows = periods.map(period => "{id},{period}\n").join("")
   records.add_periods(
     edit members,
     "member,kind,from,to,status\n{rows}",
+    calendar.last_month,
     rules.parse(example_rules),
   )
   members.get(id) else panic("the member was just read")

@@ -67,6 +67,10 @@ claim before history.of(member, now, _) { calendar.month_of(member.born) <= now 
 // Nor for one with a period that's said to end more than ten years after it.
 claim before history.of(member, now, _) { records.ends_are_believable(member, now) }
 
+spec fn can_be_judged(member: Member, now: Month) -> Bool {
+  calendar.month_of(member.born) <= now and records.ends_are_believable(member, now)
+}
+
 fn load<T: Owned>(name: Str, path: Path, parse: fn(Str) -> T fails sheet.Refused) -> T {
   contents = io.read(path) catch e {
     fail Stopped { exit_code: bad_request, messages: ["{name}: {e.reason}"] }
@@ -85,7 +89,7 @@ fn load<T: Owned>(name: Str, path: Path, parse: fn(Str) -> T fails sheet.Refused
 
 fn assess_all(members: Map<Text, Member>, now: Month, office_rules: Rules) -> List<Standing> {
   proved require office_rules.stays_compulsory()
-  proved require every member in members.values() { calendar.month_of(member.born) <= now }
+  proved require every member in members.values() { can_be_judged(member, now) }
 
   // Each member has one standing, and it's their own.
   claim if succeeds {
@@ -98,7 +102,7 @@ fn assess_all(members: Map<Text, Member>, now: Month, office_rules: Rules) -> Li
 }
 
 fn assess_one(member: Member, now: Month, office_rules: Rules) -> Standing {
-  proved require office_rules.stays_compulsory() and calendar.month_of(member.born) <= now
+  proved require office_rules.stays_compulsory() and can_be_judged(member, now)
 
   standing.assess(member, now, office_rules) catch e {
     message = "the rule table has no required rule for member \"{e.id}\", now or later"
@@ -113,7 +117,7 @@ fn plan_all(
   office_rules: Rules,
 ) -> (List<Standing>, List<Summary>) {
   proved require office_rules.stays_compulsory()
-  proved require every member in members.values() { calendar.month_of(member.born) <= now }
+  proved require every member in members.values() { can_be_judged(member, now) }
 
   // Each member has one standing, and it's their own.
   claim if succeeds {
@@ -158,16 +162,16 @@ fn warn_of_missing_rules(standings: [Standing], now: Month, office_rules: Rules)
 
 fn run(options: Options) {
   today = options.on else calendar.date_in_japan(Clock.now())
+  now = calendar.month_of(today)
   office_rules = load(options.rules.text(), options.rules.path(), text => rules.parse(text))
   var members =
     load(options.members.text(), options.members.path(), text => records.parse_members(text, today))
   load(
     options.periods.text(),
     options.periods.path(),
-    text => records.add_periods(edit members, text, office_rules),
+    text => records.add_periods(edit members, text, now, office_rules),
   )
 
-  now = calendar.month_of(today)
   output = match options.command {
     :report => {
       (standings, summaries) = plan_all(members, now, office_rules)

@@ -34,7 +34,7 @@ pub fn of(member: Member, assessed: Standing, now: Month, office_rules: Rules) -
 
   // It judges only what it was given, which main's rules on `history.of` rely on.
   claim before history.of(judged, judged_in, judged_under) {
-    judged.born == member.born and judged_in == now and identical(judged_under, office_rules)
+    identical(judged, member) and judged_in == now and identical(judged_under, office_rules)
   }
 
   // A plan holds just as many different months as are lacking, and none is confirmed already.
@@ -222,7 +222,7 @@ fn is_prepaid(member: Member, month: Month) -> Bool {
   member.periods.any(period => {
     period.covers(month)
       and period.status.is_confirmed
-      and period.last < calendar.last_month
+      and period.has_end()
       and period.kind.credits.in_force(month, calendar.age_in(month, member.born)) is some(given)
       and given.is_qualifying
   })

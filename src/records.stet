@@ -15,12 +15,17 @@ pub data Period { kind: Frozen<Kind>, first: Month, last: Month, status: Status 
 
 pub fn Period.covers(self, month: Int) -> Bool { @first <= month <= @last }
 
+pub fn Period.has_end(self) -> Bool { @last < calendar.last_month }
+
+// A period that ends later than this after the report's month is a slip, or a placeholder.
+const max_months_ahead = 120
+
 pub data Member { id: Text, name: Text, born: time.Date, periods: List<Period> = [] }
 
 // Returns the members by id, in the file's order, and with no periods yet.
 pub fn parse_members(text: Str, today: time.Date) -> Map<Text, Member> {
   claim if succeeds {
-    every _, member in result { member.born <= today }
+    every _, member in result { member.born <= today and member.periods.is_empty() }
   }
 
   var members = Map<Text, Member>()
@@ -40,8 +45,11 @@ pub fn parse_members(text: Str, today: time.Date) -> Map<Text, Member> {
   members
 }
 
-pub fn add_periods(edit members: Map<Text, Member>, text: Str, office_rules: Rules) {
+pub fn add_periods(edit members: Map<Text, Member>, text: Str, now: Month, office_rules: Rules) {
   claim every id, member in members { (old members).get(id)?.born == member.born }
+  claim if every _, member in old members { ends_are_believable(member, now) } {
+    every _, member in members { ends_are_believable(member, now) }
+  }
 
   sheet.each_row(text, ["member", "kind", "from", "to", "status"], row => {
     edit member =
@@ -49,6 +57,12 @@ pub fn add_periods(edit members: Map<Text, Member>, text: Str, office_rules: Rul
     period = read_period(row, office_rules)
     if period.first < calendar.month_of(member.born) {
       fail Mistake { message: "the period begins before the member was born" }
+    }
+
+    if period.has_end() and period.last > now + max_months_ahead {
+      latest = calendar.month_text(now + max_months_ahead)
+      too_late = row.expected("to", "{latest} or earlier")
+      fail Mistake { message: "{too_late.message}. For no end, leave `to` empty" }
     }
 
     member.periods.push(period)

@@ -3,7 +3,7 @@ import ./helpers { date, example_rules, month }
 fn members_with(people: Str, periods: Str) -> Map<Text, Member> {
   var members = parse_members("member,name,born\n{people}", date("2027-01-07"))
   office_rules = rules.parse(example_rules)
-  add_periods(edit members, "member,kind,from,to,status\n{periods}", office_rules)
+  add_periods(edit members, "member,kind,from,to,status\n{periods}", month("2027-01"), office_rules)
   members
 }
 

@@ -53,7 +53,7 @@ pub fn assess(member: Member, now: Month, office_rules: Rules) -> Standing {
 
   // It judges only what it was given, which main's rules on `history.of` rely on.
   claim before history.of(judged, judged_in, judged_under) {
-    judged.born == member.born and judged_in == now and identical(judged_under, office_rules)
+    identical(judged, member) and judged_in == now and identical(judged_under, office_rules)
   }
 
   // Nobody is given up on who could have enough to claim in some month to come.
