@@ -366,3 +366,37 @@ test "a rule may end any number of months ahead" with scenarios {
     expect ask("contacts") == printed(example_contacts)
   })
 }
+
+test "an option with a value can't be given twice" with scenarios {
+  (option, value) = each(
+    ("--periods", "more.csv"),
+    ("--periods", "periods.csv"),
+    ("--members", "members.csv"),
+    ("--rules", "rules.csv"),
+    ("--on", "2027-01-07"),
+    ("--on", "2027-02-01"),
+  )
+  with_example(() => {
+    write_file("more.csv", "member,kind,from,to,status\n1005,self_paid,2001-01,2001-12,confirmed")
+    for command in ["report", "contacts", "members", "months 1004", "plan 1004", "plans"] {
+      for words in ["{command} {option} {value}", "{option}={value} {command}"] {
+        answer = ask(words)
+        expect (answer.exit_code, answer.stdout) == (2, "")
+        expect answer.stderr.contains("{option} was given twice")
+      }
+    }
+  })
+}
+
+test "a second file after one option is refused too" with scenarios {
+  with_example(() => {
+    for command in ["report", "contacts", "members", "months 1004", "plan 1004", "plans"] {
+      answer = run_command("{command} --on 2027-01-07 {inputs} periods.csv")
+      expect (answer.exit_code, answer.stdout) == (2, "")
+    }
+  })
+}
+
+test "--csv may be repeated, since that loses nothing" with scenarios {
+  with_example(() => { expect ask("contacts --csv --csv") == ask("contacts --csv") })
+}
