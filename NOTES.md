@@ -17,6 +17,7 @@
 11. Only a `needs_verification` member's plan relies on an unverified period, and nobody is asked to pay for a prepaid month.
 12. The contact list never hides a member's `last_chance` or gap deadline behind a later date or a blank.
 13. For anyone who can qualify without their unverified periods, those periods never change `required`, the outlook or `last_chance`.
+14. No report silently leaves out a file that was given.
 
 ## Other rules
 - A month earns nothing until it's over. The report's own month is a month ahead, even if it's prepaid or inside a period with no end. So prepaid months, and those of a job that goes on, count only once they're over.

@@ -38,7 +38,7 @@ rank  deadline    member  name       outlook             required  confirmed  re
 | `plan MEMBER` | the months that would take one member to `required`, and when to pay for each |
 | `plans` | a summary of every member's plan, with the nearest last chance first |
 
-Each needs the three files. `--on` is the date of the report, which is otherwise today in Japan. After any command but `report`, `--csv` writes the table for a spreadsheet, with a `'` before any cell that it would run or change.
+Each needs the three files. `--on` is the date of the report, which is otherwise today in Japan. Giving one of those four options twice is a wrong command line, even with the same value. After any command but `report`, `--csv` writes the table for a spreadsheet, with a `'` before any cell that it would run or change.
 
 The contact list has the three `needs_` outlooks. Its `deadline` is the earlier of the nearest gap's deadline and the member's `last_chance` in [`plans`](#plans), and is empty only if they have neither. After the first of those a gap can't be paid, and after the second the member can't reach `required`. `members` and `months` show only the gaps' own deadlines, so they may give a later date than the list, or none. Members with no deadline come last, and among equals, those with the fewest months to spare come first.
 
@@ -169,6 +169,7 @@ The proofs don't rule out a panic, and these are only tested:
 - Which month is named when a table is refused.
 - Today's date in Japan, and the last day of a deadline's month.
 - That a summary in `plans` has its plan's own counts and `claim_from`, and the earliest `pay_by`, and which months share a row in `plan`.
+- That a repeated option is refused.
 - That each command passes on the right date and members, and prints the right cells, warnings and exit code.
 
 To test what's printed, all six commands are run on made-up offices and compared with an independent model. Their tables have windows and requirements that change, and kinds that count in each of the four ways. What `months` prints is also added up, and compared with what `members` prints. Other offices have a break in their compulsory months, an unborn member or a period that ends too far ahead, and every command has to refuse those. The made-up lives last a few years, so full-length histories are compared with the model separately, under the example table.

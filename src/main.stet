@@ -215,7 +215,10 @@ fn run(options: Options) {
 }
 
 fn main() -> u8 {
-  options = cli.read<Options>("pension-months") catch e { return cli.report(e) }
+  options = cli.read<Options>("pension-months", reject_repeats: true) catch e {
+    return cli.report(e)
+  }
+
   run(options) catch stopped {
     for message in stopped.messages { Log.line(system.unquoted_line(message)) }
     return stopped.exit_code
