@@ -425,3 +425,47 @@ test "a period may be prepaid for 120 months ahead, and 9999-12 is no end" with 
       """)
   })
 }
+
+fn end_self_paid_rule() {
+  write_file("rules.csv", usual_rules.replace("self_paid,1961-04,,", "self_paid,1961-04,2027-03,"))
+}
+
+test "a prepaid member who's billed for want of a rule is warned of" with scenarios {
+  with_office(() => {
+    end_self_paid_rule()
+    keep_only("1,Kato,1964-11-03", [
+      "1,employment,1985-04,1994-03,confirmed", "1,self_paid,2027-01,2027-12,confirmed",
+    ])
+    warning = helpers.no_rule_warning(1)
+    rows = """
+      rank  last_chance  member  name  outlook          lacking  verify  prepaid  to_pay  pay_by      claim_from
+         1  2034-02-28   1       Kato  needs_voluntary       12       0        3       9  2027-04-30  2029-11
+      """
+    expect ask("plans") == printed(rows, stderr: warning)
+    expect ask("plan 1").stderr == warning and ask("contacts").stderr == warning
+    expect ask("report").stdout.contains(warning)
+    expect ask("months 1 --csv").stdout.lines().filter(line => line.ends_with("no_rule"))
+      == ["'2027-04,'2027-12,9,self_paid,neither,,,voluntary_ahead,,no_rule"]
+  })
+}
+
+// Ito's period has no end, and Abe can't pay for any month after 2027-05.
+test "no_rule counts months ahead that can be paid for, in a period with an end" with scenarios {
+  with_office(() => {
+    end_self_paid_rule()
+    keep_only("1,Kato,1964-11-03\n2,Ito,1964-11-03\n3,Mori,1964-11-03\n4,Abe,1957-06-10", [
+      "1,employment,1985-04,1994-03,confirmed",
+      "1,self_paid,2027-01,2027-12,confirmed",
+      "2,self_paid,2027-01,,confirmed",
+      "3,self_paid,2027-03,2027-05,unverified",
+      "4,self_paid,2027-01,2027-12,confirmed",
+    ])
+    expect ask("members") == printed("""
+      member  name  outlook          required  confirmed  amount  unverified  unverified_amount  lapsed  repairable  deadline  compulsory_ahead  voluntary_ahead  no_rule
+      1       Kato  needs_voluntary       120        108  108.00           0               0.00     372           0                           0               94        9
+      2       Ito   out_of_reach          120          0    0.00           0               0.00     480           0                           0               94        0
+      3       Mori  out_of_reach          120          0    0.00           0               0.00     480           0                           0               94        2
+      4       Abe   out_of_reach          120          0    0.00           0               0.00     480           0                           0                5        2
+      """)
+  })
+}
