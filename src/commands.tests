@@ -564,6 +564,10 @@ fn features(office: Office) -> List<Text> {
     if not case.sums.deadlines.is_sorted() { found.push("newer gap lapses first") }
 
     life = model.life_of(case.person, office.rules, office.today)
+    if life.any(facts => facts.lacks_rule and (facts.must_pay or facts.may_pay)) {
+      found.push("no rule for a month ahead")
+    }
+
     if life.any(facts => facts.sure.share > 0 and not facts.sure.qualifies) {
       found.push("amount alone")
     }
@@ -593,6 +597,7 @@ test "each hard case is in at least one office in twenty" {
     "verifying would meet an earlier requirement",
     "months come too late",
     "newer gap lapses first",
+    "no rule for a month ahead",
     "amount alone",
     "listed by last chance",
     "spare breaks a tie",

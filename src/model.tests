@@ -171,9 +171,8 @@ pub fn life_of(person: Person, rules: [Rule], today: time.Date) -> List<Facts> {
     covering =
       person.records.filter(record => is_over and record.from <= month <= (record.to else month))
     sure = best_of(covering.filter(record => record.is_confirmed), said)
-    with_an_end = person.records.filter(
-      record => record.is_confirmed and record.to is some(to) and record.from <= month <= to
-    )
+    with_an_end =
+      person.records.filter(record => record.to is some(to) and record.from <= month <= to)
     due = said
       .filter_map(says => if says is :compulsory(window) {
         later(month, window).last_day()
@@ -181,16 +180,22 @@ pub fn life_of(person: Person, rules: [Rule], today: time.Date) -> List<Facts> {
         none
       })
       .first()
+    must_pay = not is_over and due is not none
+    may_pay = not is_over and said.has(:voluntary)
+    needing_rules = if must_pay or may_pay { with_an_end } else { covering }
     Facts {
       month,
       sure,
       hoped: best_of(covering, said),
-      lacks_rule: covering.any(record => worth_of(record, said) is none),
+      lacks_rule: needing_rules.any(record => worth_of(record, said) is none),
       deadline: if is_over and not sure.qualifies { due } else { none },
-      must_pay: not is_over and due is not none,
-      may_pay: not is_over and said.has(:voluntary),
+      must_pay,
+      may_pay,
       compulsory_until: due,
-      is_covered_to_an_end: best_of(with_an_end, said).qualifies,
+      is_covered_to_an_end: best_of(
+        with_an_end.filter(record => record.is_confirmed),
+        said,
+      ).qualifies,
     }
   })
 }

@@ -65,6 +65,16 @@ pub fn of(member: Member, assessed: Standing, now: Month, office_rules: Rules) -
     }
   }
 
+  // Nobody is billed unawares for a month on record. Either the table says that the record doesn't
+  // count, or the member has months under no_rule, which are warned of.
+  claim if result is some(found) {
+    every entry in found.entries {
+      if entry.pay_by is not none and is_on_record_with_no_rule(member, entry.month) {
+        assessed.totals.lacking_rule > 0
+      }
+    }
+  }
+
   // It takes only months that a step could, and leaves none that it should have taken first.
   spec could_take = options_for(member, assessed, now, office_rules)
   claim if result is some(found) { are_first_choices(found.entries, could_take) }

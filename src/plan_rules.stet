@@ -55,6 +55,13 @@ spec fn is_covered_ahead(member: Member, month: Month, now: Month) -> Bool {
   }
 }
 
+spec fn is_on_record_with_no_rule(member: Member, month: Month) -> Bool {
+  any period in member.periods {
+    period.first <= month <= period.last < calendar.last_month
+      and period.kind.credits.in_force(month, calendar.age_in(month, member.born)) is none
+  }
+}
+
 // An unverified period would make the month count toward eligibility, under that month's rule.
 spec fn has_record_being_checked(member: Member, month: Month) -> Bool {
   any period in member.periods {
