@@ -53,7 +53,7 @@ If a recorded month has no rule, `report` warns of that, and so do `contacts`, `
 | `deadline` | the last day to pay the repairable gap that lapses first. On the contact list, it's `last_chance` if that's earlier or there's no such gap |
 | `compulsory_ahead`, `voluntary_ahead` | months from this one on that can be paid for |
 | `spare` | `confirmed`, `repairable` and the months ahead that come in time, less `required` |
-| `no_rule` | months with a record that no rule covers, which earned nothing |
+| `no_rule` | months with a record that no rule covers, which earned nothing. A month ahead is among them if it has a `compulsory` or `voluntary` row, and the record is a period with an end, confirmed or not. A plan may then ask for that month, even if it has been paid. `months` marks each one |
 
 It exits with 1 for bad data, naming each bad row of the first bad file, with 2 for a wrong command line, member or path, and with 3 if it can't write its output. `members` takes about 2 seconds and 200 MB for 100,000 members with a million periods under the example table, and about 15 seconds under one of 440 rows. `report`, `contacts` and `plans` take about twice as long.
 
@@ -157,7 +157,7 @@ Proved, for any rules and periods once they've been read:
 - The check behind the `voluntary` warning finds the first month, from the report's on, that has no such row at any age, whenever there is one.
 - Everyone but the `qualified` and the `out_of_reach` has a plan, of exactly `lacking` different months, none of them confirmed already. `claim_from` is the first month, from the report's on, in which they're all over and that `required` is in force. To claim then, the member must have paid for them, even if a `pay_by` is later.
 - Each month of a plan has the step and the `pay_by` that [Plans](#plans) gives it. Apart from gaps that are passed over, a plan uses up one step before another, and takes each step's months in the right order. Which step comes before which is only tested.
-- No `pay_by` is in a month that's over, and only a `needs_verification` member has months to verify. Nobody is asked to pay for a prepaid month, so long as the table has a rule that counts it toward eligibility.
+- No `pay_by` is in a month that's over, and only a `needs_verification` member has months to verify. Nobody is asked to pay for a prepaid month, so long as the table has a rule that counts it toward eligibility. If a plan asks for a month in a period with an end that no rule covers, the member's `no_rule` is above 0.
 - A plan asks for a gap whose record is being checked only when such gaps are all that it has left to take. Nothing is passed over for a member with no unverified period.
 - With the plan's `verify` and `prepaid` months, someone who starts paying in the month of `last_chance` can reach `required`, though perhaps with other months than the plan's. Someone who starts in a later month can't.
 - Each member with a plan has one summary for `plans`, whose `verify`, `prepaid` and `to_pay` add up to `lacking`. The summaries are in order of `last_chance`, then of `to_pay`, then of id.

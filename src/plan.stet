@@ -123,6 +123,7 @@ pub fn of(member: Member, assessed: Standing, now: Month, office_rules: Rules) -
     else panic("a plan's months are over while the member can still claim")
   to_pay = entries.count(entry => entry.pay_by is not none)
   prove entries.count(entry => entry.pay_by is none) + to_pay == entries.size
+  proof missing_rules_are_counted(entries, member, assessed, now, office_rules)
 
   Plan { entries, last_chance: last_start(options, to_pay), claim_from }
 }

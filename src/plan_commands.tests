@@ -444,7 +444,8 @@ test "a prepaid member who's billed for want of a rule is warned of" with scenar
     expect ask("plans") == printed(rows, stderr: warning)
     expect ask("plan 1").stderr == warning and ask("contacts").stderr == warning
     expect ask("report").stdout.contains(warning)
-    expect ask("months 1 --csv").stdout.lines().filter(line => line.ends_with("no_rule"))
+    months = csv.rows(ask("months 1 --csv").stdout, ',').map(row => row.join(","))
+    expect months.filter(row => row.ends_with("no_rule"))
       == ["'2027-04,'2027-12,9,self_paid,neither,,,voluntary_ahead,,no_rule"]
   })
 }

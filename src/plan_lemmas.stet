@@ -1,4 +1,4 @@
-// Proves that unverified periods can't move the last chance of a member who can do without them.
+// Proves what unverified periods and missing rules can do to a plan.
 
 part of plan
 
@@ -98,6 +98,28 @@ proof fn no_more_unpaid(a: [Entry], b: [Entry]) {
       no_more_unpaid(a, b[..b.size - 1])
     } else {
       no_more_unpaid(a[..a.size - 1], b[..b.size - 1])
+    }
+  }
+}
+
+proof fn missing_rules_are_counted(
+  entries: [Entry],
+  member: Member,
+  assessed: Standing,
+  now: Month,
+  office_rules: Rules,
+) {
+  require assessed == standing.assess(member, now, office_rules)
+  require every entry in entries { follows_rules(entry, member, assessed, now, office_rules) }
+
+  claim every entry in entries {
+    if is_on_record_with_no_rule(member, entry.month) { assessed.totals.lacking_rule > 0 }
+  } by {
+    spec life = history.of(member, now, office_rules)
+    history.no_month_is_missed(member, entry.month, now, office_rules)
+    prove life.first <= entry.month < life.first + life.verdicts.size
+    prove if is_on_record_with_no_rule(member, entry.month) {
+      life.verdicts[entry.month - life.first].earned.lacks_rule
     }
   }
 }

@@ -43,7 +43,13 @@ pub fn judge(member: Member, month: Month, now: Month, office_rules: Rules) -> V
       and is_best(result.earned.if_verified, member.periods, month, age_then, false)
       and result.earned.lacks_rule == has_record_without_rule(member.periods, month, age_then)
   } else {
-    result.earned == Earned {}
+    result.earned.confirmed == Credit {}
+      and result.earned.if_verified == Credit {}
+      and result.earned.lacks_rule
+        == (rule_then is not none and any period in member.periods {
+          period.first <= month <= period.last < calendar.last_month
+            and period.kind.credits.in_force(month, age_then) is none
+        })
   }
 
   // A gap is repairable just while the window of its own month's rule is open.
@@ -77,8 +83,12 @@ pub fn judge(member: Member, month: Month, now: Month, office_rules: Rules) -> V
   claim if result.earned.confirmed.is_qualifying { result.payment is :not_due }
 
   age = calendar.age_in(month, member.born)
-  earned = if month < now { earned_in(member.periods, month, age) } else { Earned {} }
   contribution = office_rules.contributions.in_force(month, age)
+  earned = if month < now {
+    earned_in(member.periods, month, age)
+  } else {
+    Earned { lacks_rule: contribution is not none and lacks_rule_ahead(member.periods, month, age) }
+  }
 
   // Only a confirmed record closes a gap, or its deadline could pass while a record is being
   // checked.
@@ -109,6 +119,14 @@ fn earned_in(periods: [Period], month: Month, age: Int) -> Earned {
   }
 
   earned
+}
+
+// A plan would bill for such a month, though it may be prepaid. A period with no end is never taken
+// as prepaid, so a rule for it would change nothing yet.
+fn lacks_rule_ahead(periods: [Period], month: Month, age: Int) -> Bool {
+  periods.any(period => {
+    period.covers(month) and period.has_end() and period.kind.credits.in_force(month, age) is none
+  })
 }
 
 fn payment_for(contribution: Contribution?, month: Month, now: Month) -> Payment {
