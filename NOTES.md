@@ -1,7 +1,7 @@
 # Notes
 
 ## Open questions
-1. **What should a plan do if it can't reach `required` without a gap whose record is being checked?** Passing over every such gap would leave it short, against rule 9. So it takes them last, after the voluntary months: as few as it needs, nearest deadline first, as `back_pay`. That member is still asked to pay for a month that they say is paid. The same goes for a `needs_verification` member, since `verify` takes no repairable month.
+None.
 
 ## What must always hold
 1. A calendar month counts at most once, whatever records overlap it.
@@ -32,6 +32,7 @@
 - Qualified and on-track members stay off the contact list, even with a repairable gap or no months yet.
 - A month with only an unverified record stays a gap until the record is confirmed.
 - A plan takes gaps in the order of their own deadlines, even where the end of a requirement gives several the same `pay_by`.
+- A plan that can't otherwise reach `required` takes gaps being checked last, as few as it needs. That goes for a `needs_verification` member too, since `verify` takes no repairable month.
 - Any number of months can be paid on one day, so `last_chance` is always some month's `pay_by`.
 - `claim_from` supposes that the payments have been made by then, though a `pay_by` may be later.
 - Topping up an exempt month (追納) isn't a repair, so its deadline isn't shown.
