@@ -18,6 +18,7 @@ pub proof fn last_chance_rests_on_confirmed_periods(
 
   claim of(a, of_a, now, office_rules)?.last_chance == of(b, of_b, now, office_rules)?.last_chance
 
+  // They lack as many months, and each month has the same step.
   standing.outlook_rests_on_confirmed_periods(a, b, of_a, of_b, now, office_rules)
   standing.totals_rest_on_confirmed_periods(a, b, now, office_rules)
   prove of_a.totals.confirmed == of_b.totals.confirmed
@@ -28,6 +29,7 @@ pub proof fn last_chance_rests_on_confirmed_periods(
     prove is_covered_ahead(a, month, now) == is_covered_ahead(b, month, now)
   }
 
+  // So they have the same dates to pay by, and as many payments to make.
   spec for_a = options_for(a, of_a, now, office_rules)
   spec for_b = options_for(b, of_b, now, office_rules)
   prove has_dates_of(for_a, for_b)
@@ -35,6 +37,8 @@ pub proof fn last_chance_rests_on_confirmed_periods(
   same_dates(for_a, for_b)
   if of(a, of_a, now, office_rules) is some(found) { payments_come_last(found.entries, for_a) }
   if of(b, of_b, now, office_rules) is some(found) { payments_come_last(found.entries, for_b) }
+
+  // If either could start later, so could the other.
   if of(a, of_a, now, office_rules)?.last_chance is some(last_a)
       and of(b, of_b, now, office_rules)?.last_chance is some(last_b) {
     counts_dates(for_a, last_a)
@@ -63,11 +67,7 @@ proof fn same_dates(a: [Entry], b: [Entry]) {
   claim a.filter_map(entry => entry.pay_by) == b.filter_map(entry => entry.pay_by)
   claim a.count(entry => entry.pay_by is none) == b.count(entry => entry.pay_by is none)
 
-  if a.size > 0 and b.size > 0 {
-    prove a[a.size - 1].month == b[b.size - 1].month
-    prove a[a.size - 1].pay_by == b[b.size - 1].pay_by
-    same_dates(a[..a.size - 1], b[..b.size - 1])
-  }
+  if a.size > 0 and b.size > 0 { same_dates(a[..a.size - 1], b[..b.size - 1]) }
 }
 
 // A plan has no payment while a month that needs none is left.
@@ -115,11 +115,6 @@ proof fn missing_rules_are_counted(
   claim every entry in entries {
     if is_on_record_with_no_rule(member, entry.month) { assessed.totals.lacking_rule > 0 }
   } by {
-    spec life = history.of(member, now, office_rules)
     history.no_month_is_missed(member, entry.month, now, office_rules)
-    prove life.first <= entry.month < life.first + life.verdicts.size
-    prove if is_on_record_with_no_rule(member, entry.month) {
-      life.verdicts[entry.month - life.first].earned.lacks_rule
-    }
   }
 }

@@ -86,6 +86,7 @@ pub proof fn outlook_rests_on_confirmed_periods(
     verdict.only_confirmed_periods_matter(a, b, life_a.first + at, now, office_rules)
   }
 
+  // Both can meet the same requirement by paying, so neither is held to one that needs verifying.
   prove can_meet(of_a.required, a.born, life_a, office_rules, may_verify: false)
   same_requirement(a.born, life_a, life_b, now, office_rules)
   prove of_b.required == of_a.required
