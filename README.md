@@ -40,7 +40,7 @@ rank  deadline    member  name       outlook             required  confirmed  re
 
 Each needs the three files. `--on` is the date of the report, which is otherwise today in Japan. Giving one of those four options twice is a wrong command line, even with the same value. After any command but `report`, `--csv` writes the table for a spreadsheet, with a `'` before any cell that it would run or change.
 
-The contact list has the three `needs_` outlooks. Its `deadline` is the earlier of the nearest gap's deadline and the member's `last_chance` in [`plans`](#plans), and is empty only if they have neither. After the first of those a gap can't be paid, and after the second the member can't reach `required`. `members` and `months` show only the gaps' own deadlines, so they may give a later date than the list, or none. Members with no deadline come last, and among equals, those with the fewest months to spare come first.
+The contact list has the three `needs_` outlooks. Its `deadline` is the earlier of the nearest gap's deadline and the member's `last_chance` in [`plans`](#plans), and is empty only if they have neither. After the first of those a gap can't be paid, and after the second it's too late to start paying toward `required`. `members` and `months` show only the gaps' own deadlines, so they may give a later date than the list, or none. Members with no deadline come last, and among equals, those with the fewest months to spare come first.
 
 If a recorded month has no rule, `report` warns of that, and so do `contacts`, `plan` and `plans`, on standard error.
 
@@ -147,7 +147,7 @@ Proved, for any rules and periods once they've been read:
 - A month that is over counts at most once toward eligibility, and its share of the amount is the largest that one confirmed period gives it, under the rule for that month and age. The age is the number of birthdays that have come by the day after the month ends, and no month before birth is a gap.
 - A gap is repairable exactly while the window of its own month's rule is open, and has lapsed after that. The deadline in `members` is the nearest of their repairable gaps', and is never in a month that's over.
 - `confirmed`, `amount`, `repairable`, `lapsed`, `no_rule` and the months ahead each add up just the months that were judged so, and `spare` counts no month twice.
-- Adding unverified periods, or repeating or reordering periods, changes no confirmed total, no count of gaps or of months ahead, and no gap's deadline. For anyone who can qualify without their unverified periods, it doesn't change `required`, the outlook or `last_chance` either. It may still change which months their plan takes.
+- Adding unverified periods, or repeating or reordering periods, changes no confirmed total, no count of gaps or of months ahead, and no gap's deadline. For anyone who can qualify without their unverified periods, it doesn't change `required`, the outlook or `last_chance` either. It may still change which months their plan takes, and so its `pay_by` and `claim_from`.
 - `unverified` and `unverified_amount` are exactly what confirming every period would add.
 - A member's requirement is the first, from the report's month on, that they can still meet without any unverified period. If there's none, it's the first that confirming would let them meet, or else just the first. They have none only if no requirement will ever cover their age.
 - A member has the first outlook, from `qualified` down to `needs_verification`, that gives them enough months while that requirement is in force. Anyone who `needs_back_payment` has a gap that can still be paid.

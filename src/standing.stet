@@ -231,14 +231,13 @@ fn required_of(born: time.Date, life: History, now: Month, office_rules: Rules) 
   }
 
   ahead = requirement.ahead(born, now, office_rules)
-  chosen = ahead.first_where(
-    next => can_meet(next.months, born, life, office_rules, may_verify: false)
-  )
-    else ahead.first_where(
-      next => can_meet(next.months, born, life, office_rules, may_verify: true)
-    )
-    else ahead.first()
-  chosen?.months
+  payable =
+    ahead.first_where(next => can_meet(next.months, born, life, office_rules, may_verify: false))
+  if payable is some(found) { return found.months }
+
+  verifiable =
+    ahead.first_where(next => can_meet(next.months, born, life, office_rules, may_verify: true))
+  (verifiable else ahead.first())?.months
 }
 
 fn can_meet(
