@@ -1,31 +1,17 @@
 // These tests run the real main on made-up offices, and check what it prints against the model.
 import csv
 import time
-import server/scenarios { CommandResult, run_command }
+import server/scenarios { CommandResult }
+import ./harness { ask, every_command, with_office }
 import ./helpers
-import ./main
 import ./model { Expected, Facts, Person }
 import ./offices { Office, cell }
-
-fn with_office(office: Office, scene: fn()) {
-  rules = office.rules_file()
-  members = office.members_file()
-  periods = office.periods_file()
-  files: [(Str, [u8])] = [("rules.csv", rules), ("members.csv", members), ("periods.csv", periods)]
-  scenarios.run(main.main, autostart: false, files: files, scene)
-}
-
-fn ask(office: Office, command: Str) -> CommandResult {
-  run_command(
-    "{command} --rules rules.csv --members members.csv --periods periods.csv --on {office.today}"
-  )
-}
 
 // A printed row's cells, by column name.
 type Row = Map<Text, Text>
 
 fn ask_for_table(office: Office, command: Str, warning: Str = "") -> List<Row> {
-  answer = ask(office, "{command} --csv")
+  answer = ask("{command} --csv", on: "{office.today}")
   expect (answer.exit_code, answer.stderr) == (0, warning)
 
   rows = csv.rows(answer.stdout, ',')
@@ -139,7 +125,7 @@ fn number_after(report: Str, label: Str) -> Int? {
 }
 
 fn check_report(office: Office, cases: [Case]) {
-  report = ask(office, "report").stdout
+  report = ask("report", on: "{office.today}").stdout
   expect report.starts_with("Outlook on {office.today}\n")
   expect number_after(report, "total") == cases.size
   for outlook in outlooks {
@@ -162,7 +148,7 @@ fn check_report(office: Office, cases: [Case]) {
     if to_contact(office, cases).is_empty() {
       "\nThere is nobody to contact.\n"
     } else {
-      "\nContact list\n{ask(office, "contacts").stdout}"
+      "\nContact list\n{ask("contacts", on: "{office.today}").stdout}"
     }
   )
 }
@@ -175,14 +161,14 @@ const outlooks: [Str] = [
 test "members, contacts and report agree with the model, under any table" (seed: Int)
     with scenarios {
   office = offices.made_from(seed)
-  with_office(office, () => {
+  with_office(office.files(), () => {
     if cases_of(office) is some(cases) {
       check_members(office, cases)
       check_contacts(office, cases)
       check_report(office, cases)
     } else {
       for command in ["members", "contacts", "report"] {
-        answer = ask(office, command)
+        answer = ask(command, on: "{office.today}")
         expect (answer.exit_code, answer.stdout) == (1, "")
         expect answer.stderr.starts_with("the rule table has no required rule")
       }
@@ -217,7 +203,7 @@ fn unborn_rows(office: Office) -> Text {
 fn far_off_rows(office: Office) -> Text {
   latest = time.YearMonth { year: office.today.year + 10, month: office.today.month }
   var messages = ""
-  for at, row in csv.rows(office.periods_file(), ',') {
+  for at, row in csv.rows(office.files().periods, ',') {
     if time.YearMonth.parse(row[2]) is some(to) and to > latest {
       messages.add("periods.csv: line {at + 1}: {helpers.far_off("{to}", latest: "{latest}")}\n")
     }
@@ -231,10 +217,9 @@ test "every command refuses an office with a slip" (seed: Int) with scenarios {
   stderr = refusal(office)
   if stderr.is_empty() { return }
 
-  with_office(office, () => {
-    id = office.people[0].id
-    for command in ["report", "contacts", "members", "months {id}", "plan {id}", "plans"] {
-      expect ask(office, command) == CommandResult { exit_code: 1, stderr }
+  with_office(office.files(), () => {
+    for command in every_command(office.people[0].id) {
+      expect ask(command, on: "{office.today}") == CommandResult { exit_code: 1, stderr }
     }
   })
 }
@@ -314,7 +299,7 @@ test "what months prints adds up to what members prints" (seed: Int) with scenar
   office.people = office.people.filter(
     person => not model.chances(person.born, office.rules, office.today).is_empty()
   )
-  with_office(office, () => {
+  with_office(office.files(), () => {
     for at, totals in ask_for_table(office, "members", voluntary_warning(office)) {
       for (column, sum) in added_by_hand(ask_for_months(office, office.people[at])) {
         expect (column, text_at(totals, column)) == (column, sum)
@@ -351,7 +336,7 @@ fn check_month(row: Row, facts: Facts, person: Person, today: time.Date) {
 
 test "months agrees with the model on every month, under any table" (seed: Int) with scenarios {
   office = offices.made_from(seed)
-  with_office(office, () => {
+  with_office(office.files(), () => {
     for person in office.people {
       rows = ask_for_months(office, person)
       life = model.life_of(person, office.rules, office.today)
@@ -399,13 +384,14 @@ fn check_plan(office: Office, case: Case) {
 
 test "plan agrees with the model, whoever else is in the office" (seed: Int) with scenarios {
   office = offices.made_from(seed)
-  with_office(office, () => {
+  with_office(office.files(), () => {
     for person in office.people {
       if cases_of(Office { ..office, people: [person] }) is some([case]) {
         check_plan(office, case)
       } else {
         stderr = "the rule table has no required rule for member \"{person.id}\", now or later\n"
-        expect ask(office, "plan {person.id}") == CommandResult { exit_code: 1, stderr }
+        expect ask("plan {person.id}", on: "{office.today}")
+          == CommandResult { exit_code: 1, stderr }
       }
     }
   })
@@ -439,13 +425,13 @@ fn plan_rows(office: Office, cases: [Case]) -> List<Row> {
 
 test "plans agrees with the model, under any table" (seed: Int) with scenarios {
   office = offices.made_from(seed)
-  with_office(office, () => {
+  with_office(office.files(), () => {
     if cases_of(office) is some(cases) {
       var rows = plan_rows(office, cases)
       for at in 0..rows.size { rows[at]["rank"] = "{at + 1}" }
       expect ask_for_table(office, "plans", both_warnings(office, cases)) == rows
     } else {
-      expect ask(office, "plans") == ask(office, "contacts")
+      expect ask("plans", on: "{office.today}") == ask("contacts", on: "{office.today}")
     }
   })
 }
@@ -459,7 +445,7 @@ test "the contact list hides no date that another command gives a listed member"
     with scenarios {
   office = offices.made_from(seed)
   cases = cases_of(office) else return
-  with_office(office, () => {
+  with_office(office.files(), () => {
     warnings = both_warnings(office, cases)
     listed = ask_for_table(office, "contacts", warnings)
     shown = Map.of_pairs(dates_in(listed, "deadline"))
@@ -477,7 +463,7 @@ test "the contact list hides no date that another command gives a listed member"
 fn prospects(office: Office) -> List<(Text, Text, time.Date?)> {
   var found = List<(Text, Text, time.Date?)>()
   cases = cases_of(office) else return []
-  with_office(office, () => {
+  with_office(office.files(), () => {
     plans = ask_for_table(office, "plans", both_warnings(office, cases))
     last_chances = Map.of_pairs(dates_in(plans, "last_chance"))
     found = ask_for_table(office, "members", voluntary_warning(office)).map(row => {

@@ -1,29 +1,11 @@
 // These tests run the real main on a simulated machine that has the files in example/.
 import csv
 import server/scenarios { CommandResult, run_command, write_file }
+import ./harness { ask, every_command, example, inputs, printed, with_office }
 import ./helpers
 
-const example_members: [u8] = embed "../example/members.csv"
-const example_periods: [u8] = embed "../example/periods.csv"
-const inputs = "--rules rules.csv --members members.csv --periods periods.csv"
-
-fn with_example(scene: fn()) {
-  files: [(Str, [u8])] = [
-    ("rules.csv", helpers.example_rules),
-    ("members.csv", example_members),
-    ("periods.csv", example_periods),
-  ]
-  scenarios.run(main, autostart: false, files: files, scene)
-}
-
-fn ask(command: Str, on: Str = "2027-01-07") -> CommandResult {
-  run_command("{command} {inputs} --on {on}")
-}
-
-fn printed(lines: Str) -> CommandResult { CommandResult { stdout: "{lines}\n" } }
-
 test "months shows each run of like months" with scenarios {
-  with_example(() => {
+  with_office(example, () => {
     write_file(
       "periods.csv",
       """
@@ -60,11 +42,11 @@ const example_contacts = """
   """
 
 test "contacts ranks the members who can still avoid falling short" with scenarios {
-  with_example(() => { expect ask("contacts") == printed(example_contacts) })
+  with_office(example, () => { expect ask("contacts") == printed(example_contacts) })
 }
 
 test "report totals the members by outlook, above the contact list" with scenarios {
-  with_example(() => {
+  with_office(example, () => {
     expect ask("report") == printed("""
       Outlook on 2027-01-07
       outlook             members  meaning
@@ -85,14 +67,14 @@ test "report totals the members by outlook, above the contact list" with scenari
 }
 
 test "without --on, the report is for today in Japan" with scenarios {
-  with_example(() => {
+  with_office(example, () => {
     today = calendar.date_in_japan(Clock.now())
     expect run_command("report {inputs}") == ask("report", on: "{today}")
   })
 }
 
 test "without --on, a gap lapses at midnight in Japan" with scenarios {
-  with_example(() => {
+  with_office(example, () => {
     midnight = helpers.date("2027-03-31").start_of_day() + 15h
     scenarios.wait(midnight - 1m - Clock.now())
     expect run_command("contacts {inputs}").stdout.contains("2027-03-31")
@@ -103,7 +85,7 @@ test "without --on, a gap lapses at midnight in Japan" with scenarios {
 }
 
 test "without --on, a member is accepted from the day of their birth in Japan" with scenarios {
-  with_example(() => {
+  with_office(example, () => {
     write_file("members.csv", "member,name,born\n1,Ann,2027-04-02")
     write_file("periods.csv", "member,kind,from,to,status")
     midnight = helpers.date("2027-04-01").start_of_day() + 15h
@@ -115,7 +97,7 @@ test "without --on, a member is accepted from the day of their birth in Japan" w
 }
 
 test "report warns of months that no rule covers" with scenarios {
-  with_example(() => {
+  with_office(example, () => {
     write_file(
       "periods.csv",
       "member,kind,from,to,status\n1007,self_paid,1978-01,1978-02,confirmed",
@@ -126,8 +108,8 @@ test "report warns of months that no rule covers" with scenarios {
 }
 
 test "contacts warns when a missing rule may have left someone off the list" with scenarios {
-  with_example(() => {
-    write_file("rules.csv", helpers.example_rules.replace("self_paid,1961-04", "self_paid,1985-01"))
+  with_office(example, () => {
+    write_file("rules.csv", example.rules.replace("self_paid,1961-04", "self_paid,1985-01"))
     answer = ask("contacts")
     expect answer.exit_code == 0 and not answer.stdout.contains("1006")
     expect answer.stderr == helpers.no_rule_warning(1)
@@ -135,7 +117,7 @@ test "contacts warns when a missing rule may have left someone off the list" wit
 }
 
 test "an office with no members has nobody to contact" with scenarios {
-  with_example(() => {
+  with_office(example, () => {
     write_file("members.csv", "member,name,born")
     write_file("periods.csv", "member,kind,from,to,status")
     expect ask("report").stdout.ends_with(" 0\n\nThere is nobody to contact.\n")
@@ -143,7 +125,7 @@ test "an office with no members has nobody to contact" with scenarios {
 }
 
 test "members gives everybody's totals, with the unverified ones apart" with scenarios {
-  with_example(() => {
+  with_office(example, () => {
     expect ask("members") == printed("""
       member  name       outlook             required  confirmed  amount  unverified  unverified_amount  lapsed  repairable  deadline    compulsory_ahead  voluntary_ahead  no_rule
       1001    佐藤 花子  qualified                120        309  279.50           0               0.00     179          15  2027-01-31                 0              110        0
@@ -158,7 +140,7 @@ test "members gives everybody's totals, with the unverified ones apart" with sce
 }
 
 test "--csv gives the same cells, and a spreadsheet can't run or change them" with scenarios {
-  with_example(() => {
+  with_office(example, () => {
     write_file("members.csv", "member,name,born\n007,\"=1+1, 花子\",1967-04-02")
     write_file(
       "periods.csv",
@@ -175,10 +157,10 @@ test "--csv gives the same cells, and a spreadsheet can't run or change them" wi
 }
 
 test "a table with no requirement gives no list" with scenarios {
-  with_example(() => {
+  with_office(example, () => {
     write_file(
       "rules.csv",
-      helpers.example_rules.replace("required,2017-08,,", "required,2017-08,2026-12,"),
+      example.rules.replace("required,2017-08,,", "required,2017-08,2026-12,"),
     )
     expect ask("contacts") == CommandResult {
       exit_code: 1,
@@ -188,7 +170,7 @@ test "a table with no requirement gives no list" with scenarios {
 }
 
 fn expect_every_command_refuses(messages: Str) {
-  for command in ["report", "contacts", "members", "months 1004", "plan 1004", "plans"] {
+  for command in every_command("1004") {
     expect ask(command) == CommandResult { exit_code: 1, stderr: "{messages}\n" }
   }
 }
@@ -198,31 +180,31 @@ test "a table whose compulsory months break off is refused" with scenarios {
     ("compulsory,1961-04,2027-03,", "2027-04"),
     ("compulsory,2025-04,,20,59,,,25,\ncompulsory,1961-04,2024-03,", "2024-04"),
   )
-  with_example(() => {
-    write_file("rules.csv", helpers.example_rules.replace("compulsory,1961-04,,", rows))
+  with_office(example, () => {
+    write_file("rules.csv", example.rules.replace("compulsory,1961-04,,", rows))
     expect_every_command_refuses("rules.csv: {helpers.compulsory_break(left_out)}")
   })
 }
 
 test "a table with no compulsory row is refused" with scenarios {
-  with_example(() => {
-    others = helpers.example_rules.lines().filter(line => not line.starts_with("compulsory"))
+  with_office(example, () => {
+    others = example.rules.lines().filter(line => not line.starts_with("compulsory"))
     write_file("rules.csv", others.join("\n"))
     expect_every_command_refuses("rules.csv: the table has no compulsory row")
   })
 }
 
 test "compulsory rows may come in any order" with scenarios {
-  with_example(() => {
+  with_office(example, () => {
     rows = "compulsory,2025-04,,20,59,,,25,\ncompulsory,1961-04,2025-03,"
-    write_file("rules.csv", helpers.example_rules.replace("compulsory,1961-04,,", rows))
+    write_file("rules.csv", example.rules.replace("compulsory,1961-04,,", rows))
     expect ask("contacts") == printed(example_contacts)
   })
 }
 
 test "a voluntary scheme that ends is warned of, and taken at its word" with scenarios {
-  with_example(() => {
-    ended = helpers.example_rules
+  with_office(example, () => {
+    ended = example.rules
       .replace("voluntary,1986-04,,", "voluntary,1986-04,2027-03,")
       .replace("voluntary,1995-04,,", "voluntary,1995-04,2026-03,")
     write_file("rules.csv", ended)
@@ -242,7 +224,7 @@ test "a voluntary scheme that ends is warned of, and taken at its word" with sce
 }
 
 test "a member born after the report's date is a bad row, like any other" with scenarios {
-  with_example(() => {
+  with_office(example, () => {
     write_file(
       "members.csv",
       """
@@ -277,14 +259,14 @@ test "ditto marks can't swallow a row of any file" with scenarios {
       "voluntary,1986-04,,60,69,,,",
     ),
   )
-  with_example(() => {
+  with_office(example, () => {
     write_file(file, "{header},note\n{first},\"\n{second},\"\n")
     expect_every_command_refuses("{file}: line 2: {helpers.line_break}")
   })
 }
 
 test "quoted commas, doubled quotes and CRLF are accepted, and so is a newborn" with scenarios {
-  with_example(() => {
+  with_office(example, () => {
     write_file(
       "members.csv",
       "member,name,born\r\n1,\"Yamamoto, S\",1958-02-25\r\n2,Sato,2027-01-07\r\n",
@@ -304,14 +286,14 @@ test "quoted commas, doubled quotes and CRLF are accepted, and so is a newborn" 
 }
 
 test "a gap is shown as repairable on its last day, and not on the next" with scenarios {
-  with_example(() => {
+  with_office(example, () => {
     expect ask("months 1004", on: "2027-01-31").stdout.contains("2027-01-31")
     expect not ask("months 1004", on: "2027-02-01").stdout.contains("2027-01-31")
   })
 }
 
 test "bad data is named by file and line, and nothing is printed" with scenarios {
-  with_example(() => {
+  with_office(example, () => {
     write_file("members.csv", "member,name,born\n1,Ann,1970\n,Ben,1970-01-01")
     expect ask("months 1") == CommandResult {
       exit_code: 1,
@@ -327,7 +309,7 @@ test "bad data is named by file and line, and nothing is printed" with scenarios
 }
 
 test "a request that can't be met exits with 2" with scenarios {
-  with_example(() => {
+  with_office(example, () => {
     expect ask("months 9") == CommandResult { exit_code: 2, stderr: "there is no member \"9\"\n" }
     expect ask("months 1001", on: "2027-02-30").exit_code == 2
     expect run_command("months 1001 {inputs.replace("rules.csv", "gone.csv")}")
@@ -336,7 +318,7 @@ test "a request that can't be met exits with 2" with scenarios {
 }
 
 test "a period that ends over 120 months ahead is a bad row, in every command" with scenarios {
-  with_example(() => {
+  with_office(example, () => {
     write_file(
       "periods.csv",
       """
@@ -360,8 +342,8 @@ test "a period that ends over 120 months ahead is a bad row, in every command" w
 }
 
 test "a rule may end any number of months ahead" with scenarios {
-  with_example(() => {
-    rules_text = helpers.example_rules.replace("self_paid,1961-04,,", "self_paid,1961-04,2099-12,")
+  with_office(example, () => {
+    rules_text = example.rules.replace("self_paid,1961-04,,", "self_paid,1961-04,2099-12,")
     write_file("rules.csv", rules_text)
     expect ask("contacts") == printed(example_contacts)
   })
@@ -376,9 +358,9 @@ test "an option with a value can't be given twice" with scenarios {
     ("--on", "2027-01-07"),
     ("--on", "2027-02-01"),
   )
-  with_example(() => {
+  with_office(example, () => {
     write_file("more.csv", "member,kind,from,to,status\n1005,self_paid,2001-01,2001-12,confirmed")
-    for command in ["report", "contacts", "members", "months 1004", "plan 1004", "plans"] {
+    for command in every_command("1004") {
       for words in ["{command} {option} {value}", "{option}={value} {command}"] {
         answer = ask(words)
         expect (answer.exit_code, answer.stdout) == (2, "")
@@ -389,8 +371,8 @@ test "an option with a value can't be given twice" with scenarios {
 }
 
 test "a second file after one option is refused too" with scenarios {
-  with_example(() => {
-    for command in ["report", "contacts", "members", "months 1004", "plan 1004", "plans"] {
+  with_office(example, () => {
+    for command in every_command("1004") {
       answer = run_command("{command} --on 2027-01-07 {inputs} periods.csv")
       expect (answer.exit_code, answer.stdout) == (2, "")
     }
@@ -398,5 +380,5 @@ test "a second file after one option is refused too" with scenarios {
 }
 
 test "--csv may be repeated, since that loses nothing" with scenarios {
-  with_example(() => { expect ask("contacts --csv --csv") == ask("contacts --csv") })
+  with_office(example, () => { expect ask("contacts --csv --csv") == ask("contacts --csv") })
 }

@@ -3,6 +3,7 @@
 
 import random
 import time
+import ./harness { Files }
 import ./model { Kind, Person, Record, Rule, Says, Worth, later }
 
 pub data Office { rules: List<Rule>, people: List<Person>, today: time.Date }
@@ -189,7 +190,11 @@ pub fn worth_cells(worth: Worth) -> List<Text> {
   ]
 }
 
-pub fn Office.rules_file(self) -> Text {
+pub fn Office.files(self) -> Files {
+  Files { rules: @rules_file(), members: @members_file(), periods: @periods_file() }
+}
+
+fn Office.rules_file(self) -> Text {
   var file = "from,to,min_age,max_age,rule,counts_toward,share,months\n"
   for rule in @rules {
     file.add("{rule.from},{cell(rule.to)},{cell(rule.min_age)},{cell(rule.max_age)},")
@@ -206,14 +211,14 @@ pub fn Office.rules_file(self) -> Text {
 
 pub fn name_of(person: Person) -> Text { "Member {person.id}" }
 
-pub fn Office.members_file(self) -> Text {
+fn Office.members_file(self) -> Text {
   var file = "member,name,born\n"
   for person in @people { file.add("{person.id},{name_of(person)},{person.born}\n") }
 
   file
 }
 
-pub fn Office.periods_file(self) -> Text {
+fn Office.periods_file(self) -> Text {
   var rows = List<Text>()
   for person in @people {
     for record in person.records {

@@ -1,72 +1,12 @@
 // These tests run the real main's commands that rest on plans, on small offices whose answers were
 // worked out by hand.
 import csv
-import server/scenarios { CommandResult, run_command, write_file }
+import server/scenarios { CommandResult, write_file }
+import ./harness { ask, keep_only, printed, small_office, with_office }
 import ./helpers
-import ./main
-
-const usual_rules = """
-  rule,from,to,min_age,max_age,counts_toward,share,months
-  required,1961-04,,65,,,,120
-  compulsory,1961-04,,20,59,,,25
-  voluntary,1986-04,,60,69,,,
-  self_paid,1961-04,,20,69,both,1,
-  employment,1961-04,,20,69,both,1,
-  """
-
-const members = """
-  member,name,born
-  1,Tanaka,1967-03-10
-  2,Ito,1957-08-10
-  3,Watanabe,1958-09-12
-  4,Kato,1964-11-03
-  5,Suzuki,1977-04-15
-  6,Sato,1960-04-20
-  7,Yamamoto,1958-02-25
-  8,Mori,1958-09-12
-  """
-
-const periods = """
-  member,kind,from,to,status
-  1,self_paid,1988-03,1997-09,confirmed
-  1,self_paid,2025-01,2025-01,unverified
-  1,employment,2001-01,2001-12,unverified
-  2,employment,1990-01,1999-05,confirmed
-  3,self_paid,1980-01,1984-12,confirmed
-  3,employment,1984-01,1989-10,unverified
-  4,employment,1990-01,1999-06,confirmed
-  4,self_paid,2027-01,2027-03,confirmed
-  4,employment,2027-05,,confirmed
-  6,employment,1990-01,1999-12,confirmed
-  7,self_paid,1990-01,1992-12,confirmed
-  8,self_paid,1980-01,1984-12,confirmed
-  8,employment,1985-01,1990-12,unverified
-  """
-
-fn with_office(scene: fn()) {
-  files: [(Str, [u8])] = [
-    ("rules.csv", usual_rules),
-    ("members.csv", members),
-    ("periods.csv", periods),
-  ]
-  scenarios.run(main.main, autostart: false, files: files, scene)
-}
-
-fn keep_only(member_rows: Str, period_rows: [Text]) {
-  write_file("members.csv", "member,name,born\n{member_rows}")
-  write_file("periods.csv", "member,kind,from,to,status\n{period_rows.join("\n")}")
-}
-
-fn ask(command: Str, on: Str = "2027-01-07") -> CommandResult {
-  run_command("{command} --rules rules.csv --members members.csv --periods periods.csv --on {on}")
-}
-
-fn printed(lines: Str, stderr: Str = "") -> CommandResult {
-  CommandResult { stdout: "{lines}\n", stderr }
-}
 
 test "a plan that can do without unverified periods does" with scenarios {
-  with_office(() => {
+  with_office(small_office, () => {
     expect ask("plan 1") == printed("""
       from     to       months  step        pay_by      records
       2024-12  2024-12       1  back_pay    2027-01-31
@@ -87,7 +27,7 @@ fn keep_tanaka_with(unverified: [Str]) {
 }
 
 test "gaps that are being checked give way to the other gaps" with scenarios {
-  with_office(() => {
+  with_office(small_office, () => {
     keep_tanaka_with(["self_paid,2024-12,2025-06"])
     expect ask("plan 1") == printed("""
       from     to       months  step        pay_by      records
@@ -101,7 +41,7 @@ test "gaps that are being checked give way to the other gaps" with scenarios {
 }
 
 test "gaps that are being checked give way to voluntary months" with scenarios {
-  with_office(() => {
+  with_office(small_office, () => {
     keep_tanaka_with(["employment,2024-12,2026-11"])
     expect ask("plan 1") == printed("""
       from     to       months  step        pay_by      records
@@ -115,9 +55,9 @@ test "gaps that are being checked give way to voluntary months" with scenarios {
 }
 
 test "a gap is passed over only if its record would count toward eligibility" with scenarios {
-  with_office(() => {
+  with_office(small_office, () => {
     table_text = """
-      {usual_rules}
+      {small_office.rules}
       unpaid,1961-04,,,,neither,,
       abroad,1961-04,2025-02,20,59,eligibility,,
       abroad,2025-03,,20,59,amount,1/2,
@@ -140,7 +80,7 @@ test "a gap is passed over only if its record would count toward eligibility" wi
 }
 
 test "months ahead are taken even inside an unverified period" with scenarios {
-  with_office(() => {
+  with_office(small_office, () => {
     keep_tanaka_with(["employment,2024-12,"])
     expect ask("plan 1") == printed("""
       from     to       months  step        pay_by      records
@@ -154,8 +94,11 @@ test "months ahead are taken even inside an unverified period" with scenarios {
 }
 
 test "passing over gaps moves pay_by and claim_from, and not the outlook" with scenarios {
-  with_office(() => {
-    write_file("rules.csv", usual_rules.replace("required,1961-04,,65", "required,1961-04,,60"))
+  with_office(small_office, () => {
+    write_file(
+      "rules.csv",
+      small_office.rules.replace("required,1961-04,,65", "required,1961-04,,60"),
+    )
     write_file(
       "members.csv",
       "member,name,born\n1,Tanaka,1967-03-10\n2,Ito,1967-03-10\n3,Kato,1967-03-10",
@@ -181,7 +124,7 @@ test "passing over gaps moves pay_by and claim_from, and not the outlook" with s
 }
 
 test "a plan that needs verification uses it before any payment" with scenarios {
-  with_office(() => {
+  with_office(small_office, () => {
     expect ask("plan 3") == printed("""
       from     to       months  step       pay_by      records
       1985-01  1989-10      58  verify                 employment?
@@ -192,7 +135,7 @@ test "a plan that needs verification uses it before any payment" with scenarios 
 }
 
 test "a plan relies on prepaid months, and not on a job with no end" with scenarios {
-  with_office(() => {
+  with_office(small_office, () => {
     expect ask("plan 4") == printed("""
       from     to       months  step       pay_by      records
       2027-01  2027-03       3  prepaid                self_paid
@@ -206,7 +149,7 @@ test "a plan relies on prepaid months, and not on a job with no end" with scenar
 }
 
 test "months that read the same share a row only if they're consecutive" with scenarios {
-  with_office(() => {
+  with_office(small_office, () => {
     keep_only("4,Kato,1964-11-03", [
       "4,employment,1990-01,1999-08,confirmed",
       "4,self_paid,2027-01,2027-02,confirmed",
@@ -221,9 +164,9 @@ test "months that read the same share a row only if they're consecutive" with sc
 }
 
 test "nothing is paid after the requirement has risen" with scenarios {
-  with_office(() => {
+  with_office(small_office, () => {
     rising = "required,1961-04,2027-04,60,,,,120\nrequired,2027-05,,60,,,,300"
-    write_file("rules.csv", usual_rules.replace("required,1961-04,,65,,,,120", rising))
+    write_file("rules.csv", small_office.rules.replace("required,1961-04,,65,,,,120", rising))
     keep_only("9,Abe,1967-03-10", ["9,self_paid,1988-03,1997-07,confirmed"])
     expect ask("plan 9") == printed("""
       from     to       months  step        pay_by      records
@@ -241,11 +184,11 @@ test "nothing is paid after the requirement has risen" with scenarios {
 }
 
 test "a newer gap that lapses first is taken first" with scenarios {
-  with_office(() => {
+  with_office(small_office, () => {
     shortened = "compulsory,1961-04,2026-09,20,59,,,25\ncompulsory,2026-10,,20,59,,,2"
     write_file(
       "rules.csv",
-      usual_rules
+      small_office.rules
         .replace("compulsory,1961-04,,20,59,,,25", shortened)
         .replace("voluntary,1986-04,,", "voluntary,1986-04,2030-03,"),
     )
@@ -264,7 +207,7 @@ test "a newer gap that lapses first is taken first" with scenarios {
 
 test "a member with no plan gets the header, and their outlook is named" with scenarios {
   (id, outlook) = each(("6", "qualified"), ("7", "out_of_reach"))
-  with_office(() => {
+  with_office(small_office, () => {
     expect ask("plan {id}") == printed(
       "from  to  months  step  pay_by  records",
       stderr: "Member \"{id}\" is {outlook}, and so has no plan.\n",
@@ -273,13 +216,13 @@ test "a member with no plan gets the header, and their outlook is named" with sc
 }
 
 test "an unknown member exits with 2" with scenarios {
-  with_office(() => {
+  with_office(small_office, () => {
     expect ask("plan 9") == CommandResult { exit_code: 2, stderr: "there is no member \"9\"\n" }
   })
 }
 
 test "plans ranks everyone who has a plan by their last chance" with scenarios {
-  with_office(() => {
+  with_office(small_office, () => {
     expect ask("plans") == printed("""
       rank  last_chance  member  name      outlook             lacking  verify  prepaid  to_pay  pay_by      claim_from
          1  2027-01-31   2       Ito       needs_voluntary           7       0        0       7  2027-01-31  2027-08
@@ -295,7 +238,7 @@ test "plans ranks everyone who has a plan by their last chance" with scenarios {
 }
 
 test "a tie goes to the one with more to pay, and then to the id" with scenarios {
-  with_office(() => {
+  with_office(small_office, () => {
     write_file("members.csv", "member,name,born\n7,A,1957-08-10\n10,B,1957-08-10\n9,C,1957-09-10")
     write_file(
       "periods.csv",
@@ -312,15 +255,13 @@ test "a tie goes to the one with more to pay, and then to the id" with scenarios
 }
 
 test "no date is past the end of the calendar" with scenarios {
-  with_office(() => {
+  with_office(small_office, () => {
     write_file(
       "rules.csv",
       "{helpers.rules_header}required,1961-04,,,,,,1\ncompulsory,1961-04,,0,99,,,119999",
     )
     keep_only("1,Ann,9999-11-02", [])
-    answer = run_command(
-      "plans --csv --rules rules.csv --members members.csv --periods periods.csv --on 9999-11-30"
-    )
+    answer = ask("plans --csv", on: "9999-11-30")
     expect csv.rows(answer.stdout, ',')[1].join(",")
       == "1,9999-12-31,1,Ann,on_track,1,0,0,1,9999-12-31,'9999-12"
   })
@@ -332,7 +273,7 @@ fn expect_contact_list(lines: Str) {
 }
 
 test "the contact list goes by the earlier of a gap's deadline and the last chance" with scenarios {
-  with_office(() => {
+  with_office(small_office, () => {
     write_file(
       "members.csv",
       """
@@ -378,9 +319,9 @@ test "the contact list goes by the earlier of a gap's deadline and the last chan
 }
 
 test "the contact list's deadline comes before the requirement rises" with scenarios {
-  with_office(() => {
+  with_office(small_office, () => {
     rising = "required,2017-08,2027-03,60,,,,120\nrequired,2027-04,,60,,,,300"
-    write_file("rules.csv", usual_rules.replace("required,1961-04,,65,,,,120", rising))
+    write_file("rules.csv", small_office.rules.replace("required,1961-04,,65,,,,120", rising))
     keep_only("1,Abe,1967-01-10\n2,Ito,1980-06-10", [
       "1,self_paid,2016-12,2026-06,confirmed", "2,employment,2015-01,2025-03,confirmed",
     ])
@@ -394,9 +335,9 @@ test "the contact list's deadline comes before the requirement rises" with scena
 
 // The requirement is about to fall. Abe and Ito can just reach 120 by paying, and Kato can't.
 test "an unverified period doesn't hide a last chance" with scenarios {
-  with_office(() => {
+  with_office(small_office, () => {
     falling = "required,1961-04,2017-07,65,,,,300\nrequired,2017-08,,65,,,,120"
-    write_file("rules.csv", usual_rules.replace("required,1961-04,,65,,,,120", falling))
+    write_file("rules.csv", small_office.rules.replace("required,1961-04,,65,,,,120", falling))
     keep_only("1,Abe,1950-06-10\n2,Ito,1950-06-10\n3,Kato,1950-06-10", [
       "1,self_paid,1980-01,1986-07,confirmed",
       "2,self_paid,1980-01,1986-07,confirmed",
@@ -414,7 +355,7 @@ test "an unverified period doesn't hide a last chance" with scenarios {
 }
 
 test "a period may be prepaid for 120 months ahead, and 9999-12 is no end" with scenarios {
-  with_office(() => {
+  with_office(small_office, () => {
     keep_only("1,Abe,1990-06-10\n2,Ito,1990-06-10", [
       "1,employment,2026-04,2037-01,confirmed", "2,employment,2026-04,9999-12,confirmed",
     ])
@@ -427,11 +368,14 @@ test "a period may be prepaid for 120 months ahead, and 9999-12 is no end" with 
 }
 
 fn end_self_paid_rule() {
-  write_file("rules.csv", usual_rules.replace("self_paid,1961-04,,", "self_paid,1961-04,2027-03,"))
+  write_file(
+    "rules.csv",
+    small_office.rules.replace("self_paid,1961-04,,", "self_paid,1961-04,2027-03,"),
+  )
 }
 
 test "a prepaid member who's billed for want of a rule is warned of" with scenarios {
-  with_office(() => {
+  with_office(small_office, () => {
     end_self_paid_rule()
     keep_only("1,Kato,1964-11-03", [
       "1,employment,1985-04,1994-03,confirmed", "1,self_paid,2027-01,2027-12,confirmed",
@@ -452,7 +396,7 @@ test "a prepaid member who's billed for want of a rule is warned of" with scenar
 
 // Ito's period has no end, and Abe can't pay for any month after 2027-05.
 test "no_rule counts months ahead that can be paid for, in a period with an end" with scenarios {
-  with_office(() => {
+  with_office(small_office, () => {
     end_self_paid_rule()
     keep_only("1,Kato,1964-11-03\n2,Ito,1964-11-03\n3,Mori,1964-11-03\n4,Abe,1957-06-10", [
       "1,employment,1985-04,1994-03,confirmed",
