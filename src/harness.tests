@@ -47,6 +47,14 @@ pub const example = Files {
   periods: example_periods,
 }
 
+pub const example_contacts = """
+  rank  deadline    member  name       outlook             required  confirmed  repairable  spare  unverified
+     1  2027-01-31  1004    田中 美咲  needs_back_payment       120         90          25    129          12
+     2  2027-05-31  1003    高橋 健    needs_back_payment       120         78          21    128           0
+     3  2030-11-30  1005    伊藤 誠    needs_voluntary          120         72           0     46           0
+     4              1006    渡辺 和子  needs_verification       120         60           0    -40          60
+  """
+
 // An office under a plainer table, whose answers were worked out by hand.
 pub const small_office = Files {
   rules: small_rules,

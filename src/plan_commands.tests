@@ -1,5 +1,4 @@
-// These tests run the real main's commands that rest on plans, on small offices whose answers were
-// worked out by hand.
+// Tests of the commands `plan` and `plans`.
 import csv
 import server/scenarios { CommandResult, write_file }
 import ./harness { ask, keep_only, printed, small_office, with_office }
@@ -267,72 +266,6 @@ test "no date is past the end of the calendar" with scenarios {
   })
 }
 
-fn expect_contact_list(lines: Str) {
-  expect ask("contacts") == printed(lines)
-  expect ask("report").stdout.ends_with("\nContact list\n{lines}\n")
-}
-
-test "the contact list goes by the earlier of a gap's deadline and the last chance" with scenarios {
-  with_office(small_office, () => {
-    write_file(
-      "members.csv",
-      """
-        member,name,born
-        1,Abe,1957-06-10
-        2,Ito,1965-06-10
-        3,Tanaka,1968-03-10
-        4,Kato,1964-11-03
-        5,Mori,1958-09-12
-        6,Sato,1969-06-20
-        """,
-    )
-    write_file(
-      "periods.csv",
-      """
-        member,kind,from,to,status
-        1,self_paid,1990-01,1999-07,confirmed
-        2,self_paid,1990-01,1990-02,confirmed
-        2,self_paid,2024-01,2025-04,confirmed
-        3,self_paid,1988-03,1995-08,confirmed
-        4,employment,1985-04,1991-03,confirmed
-        5,self_paid,1980-01,1984-12,confirmed
-        5,employment,1985-01,1989-12,unverified
-        6,employment,1990-04,1996-03,confirmed
-        6,self_paid,2024-10,2025-03,confirmed
-        """,
-    )
-    expect_contact_list("""
-      rank  deadline    member  name    outlook             required  confirmed  repairable  spare  unverified
-         1  2027-01-31  1       Abe     needs_voluntary          120        115           0      0           0
-         2  2027-01-31  2       Ito     needs_voluntary          120         18           1      0           0
-         3  2027-01-31  3       Tanaka  needs_back_payment       120         90          25    129           0
-         4  2027-05-31  6       Sato    needs_back_payment       120         78          21    128           0
-         5  2030-11-30  4       Kato    needs_voluntary          120         72           0     46           0
-         6              5       Mori    needs_verification       120         60           0    -40          60
-      """)
-
-    // The other tables keep the gaps' own deadlines.
-    expect csv.rows(ask("members --csv").stdout, ',')[1..].map(row => "{row[10]}")
-      == ["", "2027-06-30", "2027-01-31", "", "", "2027-05-31"]
-    expect ask("months 2").stdout.contains("repairable       2027-06-30")
-  })
-}
-
-test "the contact list's deadline comes before the requirement rises" with scenarios {
-  with_office(small_office, () => {
-    rising = "required,2017-08,2027-03,60,,,,120\nrequired,2027-04,,60,,,,300"
-    write_file("rules.csv", small_office.rules.replace("required,1961-04,,65,,,,120", rising))
-    keep_only("1,Abe,1967-01-10\n2,Ito,1980-06-10", [
-      "1,self_paid,2016-12,2026-06,confirmed", "2,employment,2015-01,2025-03,confirmed",
-    ])
-    expect_contact_list("""
-      rank  deadline    member  name  outlook             required  confirmed  repairable  spare  unverified
-         1  2027-03-31  1       Abe   needs_back_payment       120        115           6      3           0
-         2  2027-05-31  2       Ito   needs_back_payment       300        123          21    125           0
-      """)
-  })
-}
-
 // The requirement is about to fall. Abe and Ito can just reach 120 by paying, and Kato can't.
 test "an unverified period doesn't hide a last chance" with scenarios {
   with_office(small_office, () => {
@@ -363,54 +296,6 @@ test "a period may be prepaid for 120 months ahead, and 9999-12 is no end" with 
       rank  last_chance  member  name  outlook   lacking  verify  prepaid  to_pay  pay_by      claim_from
          1  2051-11-30   2       Ito   on_track      111       0        0     111  2029-02-28  2055-06
          2               1       Abe   on_track      111       0      111       0              2055-06
-      """)
-  })
-}
-
-fn end_self_paid_rule() {
-  write_file(
-    "rules.csv",
-    small_office.rules.replace("self_paid,1961-04,,", "self_paid,1961-04,2027-03,"),
-  )
-}
-
-test "a prepaid member who's billed for want of a rule is warned of" with scenarios {
-  with_office(small_office, () => {
-    end_self_paid_rule()
-    keep_only("1,Kato,1964-11-03", [
-      "1,employment,1985-04,1994-03,confirmed", "1,self_paid,2027-01,2027-12,confirmed",
-    ])
-    warning = helpers.no_rule_warning(1)
-    rows = """
-      rank  last_chance  member  name  outlook          lacking  verify  prepaid  to_pay  pay_by      claim_from
-         1  2034-02-28   1       Kato  needs_voluntary       12       0        3       9  2027-04-30  2029-11
-      """
-    expect ask("plans") == printed(rows, stderr: warning)
-    expect ask("plan 1").stderr == warning and ask("contacts").stderr == warning
-    expect ask("report").stdout.contains(warning)
-    months = csv.rows(ask("months 1 --csv").stdout, ',').map(row => row.join(","))
-    expect months.filter(row => row.ends_with("no_rule"))
-      == ["'2027-04,'2027-12,9,self_paid,neither,,,voluntary_ahead,,no_rule"]
-  })
-}
-
-// Ito's period has no end, and Abe can't pay for any month after 2027-05.
-test "no_rule counts months ahead that can be paid for, in a period with an end" with scenarios {
-  with_office(small_office, () => {
-    end_self_paid_rule()
-    keep_only("1,Kato,1964-11-03\n2,Ito,1964-11-03\n3,Mori,1964-11-03\n4,Abe,1957-06-10", [
-      "1,employment,1985-04,1994-03,confirmed",
-      "1,self_paid,2027-01,2027-12,confirmed",
-      "2,self_paid,2027-01,,confirmed",
-      "3,self_paid,2027-03,2027-05,unverified",
-      "4,self_paid,2027-01,2027-12,confirmed",
-    ])
-    expect ask("members") == printed("""
-      member  name  outlook          required  confirmed  amount  unverified  unverified_amount  lapsed  repairable  deadline  compulsory_ahead  voluntary_ahead  no_rule
-      1       Kato  needs_voluntary       120        108  108.00           0               0.00     372           0                           0               94        9
-      2       Ito   out_of_reach          120          0    0.00           0               0.00     480           0                           0               94        0
-      3       Mori  out_of_reach          120          0    0.00           0               0.00     480           0                           0               94        2
-      4       Abe   out_of_reach          120          0    0.00           0               0.00     480           0                           0                5        2
       """)
   })
 }
