@@ -2,9 +2,10 @@
 import csv
 import time
 import server/scenarios { CommandResult }
+import ./expected { Case, cases_of, outlooks, refusal, to_contact }
 import ./harness { ask, every_command, with_office }
 import ./helpers
-import ./model { Expected, Facts, Person }
+import ./model { Facts, Person }
 import ./offices { Office, cell }
 
 // A printed row's cells, by column name.
@@ -18,23 +19,6 @@ fn ask_for_table(office: Office, command: Str, warning: Str = "") -> List<Row> {
   rows[1..].map(
     row => Map.of_pairs(List.filled_by(row.size, at => (rows[0][at], "{row[at].trim_prefix("'")}")))
   )
-}
-
-// What the model says of one member.
-data Case { person: Person, goal: model.Goal, sums: Expected }
-
-fn Case.outlook(self) -> Str { @goal.sums.outlook(@goal.required) }
-fn Case.spare(self) -> Int { @goal.sums.if_volunteering - @goal.required }
-
-// Returns none if some member will never have a requirement.
-fn cases_of(office: Office) -> List<Case>? {
-  var cases = List<Case>()
-  for person in office.people {
-    goal = try model.goal_of(person, office.rules, office.today)
-    cases.push(Case { person, goal, sums: model.expected(person, office.rules, office.today) })
-  }
-
-  cases
 }
 
 fn amount_cell(shares: Int) -> Text {
@@ -62,24 +46,6 @@ fn Case.cell(self, column: Str) -> Text {
     "no_rule" => "{@sums.lacking_rule}"
     else => panic("the model has no column {column}")
   }
-}
-
-// What the model says of one row of the contact list.
-data Listed { case: Case, deadline: time.Date? }
-
-// Sorts are stable, so the last one decides first.
-fn to_contact(office: Office, cases: [Case]) -> List<Listed> {
-  cases
-    .filter(case => case.outlook().starts_with("needs_"))
-    .map(case => {
-      var dates = case.sums.deadlines
-      if case.plan(office)?.last_chance(office.today) is some(day) { dates.push(day) }
-      Listed { case, deadline: dates.min() }
-    })
-    .sorted_by(listed => listed.case.person.id)
-    .sorted_by(listed => listed.case.spare())
-    .sorted_by(listed => cell(listed.deadline))
-    .sorted_by(listed => listed.deadline is none)
 }
 
 fn voluntary_warning(office: Office) -> Text {
@@ -153,11 +119,6 @@ fn check_report(office: Office, cases: [Case]) {
   )
 }
 
-const outlooks: [Str] = [
-  "qualified", "on_track", "needs_back_payment", "needs_voluntary", "needs_verification",
-  "out_of_reach",
-]
-
 test "members, contacts and report agree with the model, under any table" (seed: Int)
     with scenarios {
   office = offices.made_from(seed)
@@ -176,42 +137,6 @@ test "members, contacts and report agree with the model, under any table" (seed:
   })
 }
 
-// Returns what every command should say of the office's slips, which is empty if it has none.
-fn refusal(office: Office) -> Text {
-  match model.compulsion(office.rules) {
-    :absent => "rules.csv: the table has no compulsory row\n"
-    :leaves_out(month) => "rules.csv: {helpers.compulsory_break("{month}")}\n"
-    :unbroken => if unborn_rows(office).is_empty() {
-      far_off_rows(office)
-    } else {
-      unborn_rows(office)
-    }
-  }
-}
-
-fn unborn_rows(office: Office) -> Text {
-  var messages = ""
-  for at, person in office.people {
-    if person.born <= office.today { continue }
-    message = helpers.unborn("{person.born}", on: "{office.today}")
-    messages.add("members.csv: line {at + 2}: {message}\n")
-  }
-
-  messages
-}
-
-fn far_off_rows(office: Office) -> Text {
-  latest = time.YearMonth { year: office.today.year + 10, month: office.today.month }
-  var messages = ""
-  for at, row in csv.rows(office.files().periods, ',') {
-    if time.YearMonth.parse(row[2]) is some(to) and to > latest {
-      messages.add("periods.csv: line {at + 1}: {helpers.far_off("{to}", latest: "{latest}")}\n")
-    }
-  }
-
-  messages
-}
-
 test "every command refuses an office with a slip" (seed: Int) with scenarios {
   office = offices.made_from(seed, allows_slips: true)
   stderr = refusal(office)
@@ -222,12 +147,6 @@ test "every command refuses an office with a slip" (seed: Int) with scenarios {
       expect ask(command, on: "{office.today}") == CommandResult { exit_code: 1, stderr }
     }
   })
-}
-
-test "each slip is in at least one in twenty of the offices that may have one" {
-  said = List.filled_by(200, seed => refusal(offices.made_from(seed, allows_slips: true)))
-  slip = each("no compulsory row", "leave out", "born must be", "to must be")
-  expect said.count(messages => messages.contains(slip)) >= 10
 }
 
 fn text_at(row: Row, column: Str) -> Text {
@@ -349,10 +268,6 @@ test "months agrees with the model on every month, under any table" (seed: Int) 
       }
     }
   })
-}
-
-fn Case.plan(self, office: Office) -> model.Plan? {
-  model.plan_of(@person, @goal, office.rules, office.today)
 }
 
 fn check_plan(office: Office, case: Case) {
@@ -486,122 +401,4 @@ test "unverified periods change nothing for a member who can qualify without the
   for at, without in prospects(Office { ..office, people }) {
     if without.1 != "out_of_reach" { expect with_them[at] == without }
   }
-}
-
-fn plan_features(office: Office, case: Case) -> List<Text> {
-  plan = case.plan(office) else return []
-  var found = plan.taken().map(choice => choice.step)
-  if plan.to_pay() == 0 { found.push("nothing to pay") }
-
-  life = model.life_of(case.person, office.rules, office.today)
-  hoped_for = life.filter(facts => facts.hoped.qualifies).map(facts => facts.month)
-  gaps = plan.choices.filter(choice => choice.step == "back_pay")
-  being_checked = gaps.filter(choice => hoped_for.has(choice.month))
-  other_gaps = gaps.filter(choice => not hoped_for.has(choice.month))
-  if not other_gaps.is_sorted_by(choice => choice.month) { found.push("newer gap comes first") }
-  if plan.taken().any(choice => being_checked.has(choice)) {
-    found.push("needs a gap that's being checked")
-  } else if not being_checked.is_empty() and plan.taken_in(["back_pay", "voluntary"]) > 0 {
-    found.push("does without the gaps being checked")
-  }
-
-  for facts in life {
-    deadline = facts.compulsory_until else continue
-    pay_by = plan.taken().first_where(choice => choice.month == facts.month)?.pay_by else continue
-    if pay_by < deadline { found.push("pay_by is brought forward") }
-  }
-
-  found
-}
-
-fn could_meet(office: Office, person: Person, required: Int) -> Bool {
-  rules =
-    office.rules.filter(rule => rule.says is not :required(_) or rule.says == :required(required))
-  model.goal_of(person, rules, office.today) is some(goal) and goal.sums.if_all_verified >= required
-}
-
-// Names the hard cases that an office has.
-fn features(office: Office) -> List<Text> {
-  cases = cases_of(office) else return ["no requirement"]
-  var found = List<Text>()
-  if model.first_without_voluntary(office.rules, office.today) is some(month) {
-    found.push(
-      if month == office.today.year_month() { "no voluntary now" } else { "voluntary ends" }
-    )
-  } else {
-    found.push("voluntary goes on")
-  }
-
-  for case in cases {
-    found.push(case.outlook())
-    found.append(plan_features(office, case))
-    ahead = model.chances(case.person.born, office.rules, office.today)
-    required = case.goal.required
-    if ahead.any(chance => chance.required < required) { found.push("requirement falls") }
-    if ahead.any(chance => chance.required > required) { found.push("requirement rises") }
-    if ahead[0].required != required {
-      found.push("held to a later requirement")
-      if could_meet(office, case.person, ahead[0].required) {
-        found.push("verifying would meet an earlier requirement")
-      }
-    }
-
-    if case.outlook() != case.sums.outlook(required) { found.push("months come too late") }
-    if not case.sums.deadlines.is_sorted() { found.push("newer gap lapses first") }
-
-    life = model.life_of(case.person, office.rules, office.today)
-    if life.any(facts => facts.lacks_rule and (facts.must_pay or facts.may_pay)) {
-      found.push("no rule for a month ahead")
-    }
-
-    if life.any(facts => facts.sure.share > 0 and not facts.sure.qualifies) {
-      found.push("amount alone")
-    }
-  }
-
-  contact_list = to_contact(office, cases)
-  if contact_list.any(listed => listed.deadline != listed.case.sums.deadlines.min()) {
-    found.push("listed by last chance")
-  }
-
-  for tied in contact_list.chunks_by(listed => listed.deadline) {
-    spares = Set.of(tied.map(listed => listed.case.spare()))
-    if spares.size > 1 { found.push("spare breaks a tie") }
-    if spares.size < tied.size { found.push("id breaks a tie") }
-  }
-
-  found
-}
-
-test "each hard case is in at least one office in twenty" {
-  found = List.filled_by(200, seed => features(offices.made_from(seed)))
-  others: [Str] = [
-    "no requirement",
-    "requirement falls",
-    "requirement rises",
-    "held to a later requirement",
-    "verifying would meet an earlier requirement",
-    "months come too late",
-    "newer gap lapses first",
-    "no rule for a month ahead",
-    "amount alone",
-    "listed by last chance",
-    "spare breaks a tie",
-    "id breaks a tie",
-    "no voluntary now",
-    "voluntary ends",
-    "voluntary goes on",
-    "verify",
-    "prepaid",
-    "compulsory",
-    "back_pay",
-    "voluntary",
-    "nothing to pay",
-    "newer gap comes first",
-    "pay_by is brought forward",
-    "needs a gap that's being checked",
-    "does without the gaps being checked",
-  ]
-  rare = (outlooks + others).filter(feature => found.count(office => office.has(feature)) < 10)
-  expect rare == []
 }
