@@ -36,6 +36,25 @@ test "an office with no members has nobody to contact" with scenarios {
   })
 }
 
+test "the qualified and those on track are nobody to contact" with scenarios {
+  with_office(small_office, () => {
+    keep_only("1,Sato,1960-04-20\n2,Suzuki,1977-04-15", ["1,employment,1990-01,1999-12,confirmed"])
+    expect ask("report") == printed("""
+      Outlook on 2027-01-07
+      outlook             members  meaning
+      qualified                 1  has enough confirmed months
+      on_track                  1  will have, by paying the compulsory months ahead
+      needs_back_payment        0  must also pay for gaps
+      needs_voluntary           0  must also contribute voluntarily
+      needs_verification        0  must also have unverified periods confirmed
+      out_of_reach              0  falls short even with all of those
+      total                     2
+
+      There is nobody to contact.
+      """)
+  })
+}
+
 fn expect_contact_list(lines: Str) {
   expect ask("contacts") == printed(lines)
   expect ask("report").stdout.ends_with("\nContact list\n{lines}\n")
@@ -98,6 +117,22 @@ test "the contact list's deadline comes before the requirement rises" with scena
       rank  deadline    member  name  outlook             required  confirmed  repairable  spare  unverified
          1  2027-03-31  1       Abe   needs_back_payment       120        115           6      3           0
          2  2027-05-31  2       Ito   needs_back_payment       300        123          21    125           0
+      """)
+  })
+}
+
+test "the last ties go by the id, as text" with scenarios {
+  with_office(small_office, () => {
+    keep_only("7,Abe,1968-03-10\n,,\n10,Ito,1968-03-10\n07,Kato,1968-03-10", [
+      "7,self_paid,1988-03,1995-08,confirmed",
+      "10,self_paid,1988-03,1995-08,confirmed",
+      "07,self_paid,1988-03,1995-08,confirmed",
+    ])
+    expect ask("contacts", on: "2027-01-31") == printed("""
+      rank  deadline    member  name  outlook             required  confirmed  repairable  spare  unverified
+         1  2027-01-31  07      Kato  needs_back_payment       120         90          25    129           0
+         2  2027-01-31  10      Ito   needs_back_payment       120         90          25    129           0
+         3  2027-01-31  7       Abe   needs_back_payment       120         90          25    129           0
       """)
   })
 }

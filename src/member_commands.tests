@@ -1,7 +1,7 @@
 // Tests of the commands `members` and `months`.
 import csv
-import server/scenarios { write_file }
-import ./harness { ask, example, printed, with_office }
+import server/scenarios { CommandResult, write_file }
+import ./harness { ask, example, keep_only, printed, small_office, with_office }
 
 test "members gives everybody's totals, with the unverified ones apart" with scenarios {
   with_office(example, () => {
@@ -68,5 +68,53 @@ test "--csv gives the same cells, and a spreadsheet can't run or change them" wi
     expect csv.rows(ask("members --csv").stdout, ',')[1][4..6] == ["3", "1.00"]
     expect csv.rows(ask("months 007 --csv").stdout, ',')[3][..6]
       == ["'2000-01", "'2000-03", "3", "full_exemption", "both", "'1/3"]
+  })
+}
+
+const rules_with_exemption = """
+  {small_office.rules}
+  full_exemption,1961-04,2009-03,20,59,both,1/3,
+  full_exemption,2009-04,,20,59,both,1/2,
+  """
+
+test "months needs no requirement, and starts a row where a share changes" with scenarios {
+  with_office(small_office, () => {
+    write_file("rules.csv", rules_with_exemption.replace("required,1961-04,,65,,,,120\n", ""))
+    keep_only("1,Abe,1988-04-01", [
+      "1,full_exemption,2008-02,2009-12,confirmed",
+      "1,employment,2009-10,2024-10,confirmed",
+      "1,employment,2024-12,2025-01,unverified",
+      "1,full_exemption,2025-01,2026-12,confirmed",
+    ])
+    expect ask("months 1") == printed("""
+      from     to       months  records                     counts_toward  share  if_verified  payment           deadline    warning
+      1988-04  2008-01     238                              neither
+      2008-02  2008-02       1  full_exemption              neither                                                          no_rule
+      2008-03  2009-03      13  full_exemption              both           1/3
+      2009-04  2009-09       6  full_exemption              both           1/2
+      2009-10  2009-12       3  employment full_exemption   both           1
+      2010-01  2024-10     178  employment                  both           1
+      2024-11  2024-11       1                              neither                            lapsed
+      2024-12  2024-12       1  employment?                 neither               both 1       repairable        2027-01-31
+      2025-01  2025-01       1  employment? full_exemption  both           1/2    both 1
+      2025-02  2026-12      23  full_exemption              both           1/2
+      2027-01  2048-02     254                              neither                            compulsory_ahead
+      2048-03  2058-02     120                              neither                            voluntary_ahead
+      """)
+  })
+}
+
+test "--csv quotes each cell below the header, and ends its lines with CRLF" with scenarios {
+  with_office(small_office, () => {
+    write_file("rules.csv", rules_with_exemption)
+    keep_only("007,\"=1+1, Ann\",1967-04-02", [
+      "007,full_exemption,2000-01,2000-02,confirmed",
+      "007,employment,2000-02,2000-03,unverified",
+    ])
+    header = "member,name,outlook,required,confirmed,amount,unverified,unverified_amount,"
+      + "lapsed,repairable,deadline,compulsory_ahead,voluntary_ahead,no_rule"
+    row = `"'007","'=1+1, Ann","needs_voluntary","120","2","0.66","1","1.66",`
+      + `"450","25","2027-01-31","3","120","0"`
+    expect ask("members --csv") == CommandResult { stdout: "\u{feff}{header}\r\n{row}\r\n" }
   })
 }

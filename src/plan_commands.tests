@@ -220,6 +220,25 @@ test "an unknown member exits with 2" with scenarios {
   })
 }
 
+test "07 is not member 7" with scenarios {
+  with_office(small_office, () => {
+    keep_only("7,Abe,1968-03-10", [])
+    expect ask("plan 07") == CommandResult { exit_code: 2, stderr: "there is no member \"07\"\n" }
+  })
+}
+
+test "a table with no requirement gives no plans" with scenarios {
+  with_office(small_office, () => {
+    ended = small_office.rules.replace("required,1961-04,,", "required,1961-04,2026-12,")
+    write_file("rules.csv", ended)
+    keep_only("1,Abe,1968-03-10", [])
+    expect ask("plans") == CommandResult {
+      exit_code: 1,
+      stderr: "the rule table has no required rule for member \"1\", now or later\n",
+    }
+  })
+}
+
 test "plans ranks everyone who has a plan by their last chance" with scenarios {
   with_office(small_office, () => {
     expect ask("plans") == printed("""

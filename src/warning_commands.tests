@@ -92,3 +92,39 @@ test "a voluntary scheme that ends is warned of, and taken at its word" with sce
     expect ask("months 1005") is CommandResult { exit_code: 0, stderr: "", .. }
   })
 }
+
+test "report has both warnings, above the contact list" with scenarios {
+  with_office(small_office, () => {
+    ended = small_office.rules.replace("voluntary,1986-04,,", "voluntary,1986-04,2030-03,")
+    write_file("rules.csv", ended)
+    keep_only("1,Tanaka,1968-03-10\n2,Sato,1960-04-20\n3,Yamamoto,1958-02-25", [
+      "1,self_paid,1988-03,1995-08,confirmed",
+      "1,employment,2001-01,2001-12,unverified",
+      "2,employment,1990-01,1999-12,confirmed",
+      "3,self_paid,1978-01,1978-03,confirmed",
+    ])
+    expect ask("report") == printed("""
+      Outlook on 2027-01-07
+      outlook             members  meaning
+      qualified                 1  has enough confirmed months
+      on_track                  0  will have, by paying the compulsory months ahead
+      needs_back_payment        1  must also pay for gaps
+      needs_voluntary           0  must also contribute voluntarily
+      needs_verification        0  must also have unverified periods confirmed
+      out_of_reach              1  falls short even with all of those
+      total                     3
+
+      Members with unverified months, which aren't counted as confirmed: 1
+
+      Warning: members with recorded months that no rule covers: 1
+      Those records earned nothing. The members command shows whose they are, under no_rule.
+
+      Warning: the first month ahead that no voluntary row covers is 2030-04.
+      Members who need such months may be out_of_reach, and off the contact list.
+
+      Contact list
+      rank  deadline    member  name    outlook             required  confirmed  repairable  spare  unverified
+         1  2027-01-31  1       Tanaka  needs_back_payment       120         90          25     34          12
+      """)
+  })
+}
