@@ -3,16 +3,16 @@
 import ./plans { Summary }
 
 // Returns the month by whose end the member has to act, or else lose a gap or their pension.
-pub fn deadline_of(member: Summary) -> Int? {
-  spec gap = member.assessed.totals.next_deadline
+pub fn deadline_of(summary: Summary) -> Int? {
+  spec gap = summary.assessed.totals.next_deadline
 
   // Neither date is hidden behind a later one or a blank, and no other is made up.
   claim if gap is some(last) { result is some(shown) and shown <= last }
-  claim if member.last_chance is some(last) { result is some(shown) and shown <= last }
-  claim result == gap or result == member.last_chance
+  claim if summary.last_chance is some(last) { result is some(shown) and shown <= last }
+  claim result == gap or result == summary.last_chance
 
-  gap_deadline = member.assessed.totals.next_deadline else return member.last_chance
-  min(gap_deadline, member.last_chance else gap_deadline)
+  gap_deadline = summary.assessed.totals.next_deadline else return summary.last_chance
+  min(gap_deadline, summary.last_chance else gap_deadline)
 }
 
 // The nearest deadline comes first, and members with none come last. Among equals, whoever can miss
@@ -21,7 +21,7 @@ pub fn ranked(summaries: [Summary]) -> List<Summary> {
   claim is_permutation(
     result,
     summaries.filter(
-      member => member.assessed.outlook is not :qualified | :on_track | :out_of_reach
+      summary => summary.assessed.outlook is not :qualified | :on_track | :out_of_reach
     ),
   )
   claim every i in 0..result.size {
@@ -32,21 +32,21 @@ pub fn ranked(summaries: [Summary]) -> List<Summary> {
     every j in 0..i { not wins_tie(result[i], result[j]) }
   }
 
-  summaries.filter(member => member.assessed.outlook.is_contacted).sorted_by(member => {
-    deadline = deadline_of(member)
-    (deadline is none, deadline else 0, member.assessed.spare, member.assessed.id[..])
+  summaries.filter(summary => summary.assessed.outlook.is_contacted).sorted_by(summary => {
+    deadline = deadline_of(summary)
+    (deadline is none, deadline else 0, summary.assessed.spare, summary.assessed.id[..])
   })
 }
 
-spec fn has_earlier_deadline(member: Summary, other: Summary) -> Bool {
-  deadline = deadline_of(member) else return false
+spec fn has_earlier_deadline(summary: Summary, other: Summary) -> Bool {
+  deadline = deadline_of(summary) else return false
   other_deadline = deadline_of(other) else return true
   deadline < other_deadline
 }
 
-spec fn wins_tie(member: Summary, other: Summary) -> Bool {
-  if deadline_of(member) != deadline_of(other) { return false }
+spec fn wins_tie(summary: Summary, other: Summary) -> Bool {
+  if deadline_of(summary) != deadline_of(other) { return false }
 
-  member.assessed.spare < other.assessed.spare
-    or (member.assessed.spare == other.assessed.spare and member.assessed.id < other.assessed.id)
+  summary.assessed.spare < other.assessed.spare
+    or (summary.assessed.spare == other.assessed.spare and summary.assessed.id < other.assessed.id)
 }

@@ -10,7 +10,7 @@ fn summary_of(id: Str, born: Str, periods: [Str]) -> Summary? {
 }
 
 fn ranked_ids(summaries: [Summary?]) -> List<Text> {
-  ranked(summaries.filter_map(summary => summary)).map(member => member.assessed.id)
+  ranked(summaries.filter_map(summary => summary)).map(summary => summary.assessed.id)
 }
 
 test "the list is by deadline, then by months to spare, then by id" {

@@ -129,7 +129,7 @@ fn plan_all(
   // Each member who has a plan has one summary.
   claim if succeeds {
     result.1.map(summary => summary.assessed)
-      == result.0.filter(member => member.outlook is not :qualified | :out_of_reach)
+      == result.0.filter(assessed => assessed.outlook is not :qualified | :out_of_reach)
   }
 
   var standings = List<Standing>(), summaries = List<Summary>()

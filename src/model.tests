@@ -43,7 +43,7 @@ pub data Expected {
   unverified: Int = 0,
   unverified_amount: Int = 0,
   lapsed: Int = 0,
-  lacking_rule: Int = 0,
+  no_rule: Int = 0,
   deadlines: List<time.Date> = [],
   if_paying_on: Int = 0,
   if_back_paying: Int = 0,
@@ -218,7 +218,7 @@ fn added_up(life: [Facts], today: time.Date) -> Expected {
     sums.amount += facts.sure.share
     sums.unverified += Int(facts.hoped.qualifies and not facts.sure.qualifies)
     sums.unverified_amount += facts.hoped.share - facts.sure.share
-    sums.lacking_rule += Int(facts.lacks_rule)
+    sums.no_rule += Int(facts.lacks_rule)
     sums.if_paying_on += Int(paying_on)
     sums.if_back_paying += Int(back_paying)
     sums.if_volunteering += Int(volunteering)

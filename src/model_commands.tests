@@ -43,7 +43,7 @@ fn Case.cell(self, column: Str) -> Text {
     "compulsory_ahead" => "{@sums.if_paying_on - @sums.confirmed}"
     "voluntary_ahead" => "{@sums.if_volunteering - @sums.if_back_paying}"
     "spare" => "{@spare()}"
-    "no_rule" => "{@sums.lacking_rule}"
+    "no_rule" => "{@sums.no_rule}"
     else => panic("the model has no column {column}")
   }
 }
@@ -62,8 +62,8 @@ fn check_members(office: Office, cases: [Case]) {
 }
 
 fn both_warnings(office: Office, cases: [Case]) -> Text {
-  lacking_rule = cases.count(case => case.sums.lacking_rule > 0)
-  warning = if lacking_rule > 0 { helpers.no_rule_warning(lacking_rule) } else { "" }
+  no_rule = cases.count(case => case.sums.no_rule > 0)
+  warning = if no_rule > 0 { helpers.no_rule_warning(no_rule) } else { "" }
   warning + voluntary_warning(office)
 }
 
@@ -104,7 +104,7 @@ fn check_report(office: Office, cases: [Case]) {
     == cases.count(case => case.sums.unverified + case.sums.unverified_amount > 0)
 
   warned = number_after(report, "Warning: members with recorded months that no rule covers:")
-  expect (warned else 0) == cases.count(case => case.sums.lacking_rule > 0)
+  expect (warned else 0) == cases.count(case => case.sums.no_rule > 0)
 
   warning = voluntary_warning(office)
   expect report.contains(warning)

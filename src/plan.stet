@@ -70,7 +70,7 @@ pub fn of(member: Member, assessed: Standing, now: Month, office_rules: Rules) -
   claim if result is some(found) {
     every entry in found.entries {
       if entry.pay_by is not none and is_on_record_with_no_rule(member, entry.month) {
-        assessed.totals.lacking_rule > 0
+        assessed.totals.no_rule > 0
       }
     }
   }
@@ -117,9 +117,9 @@ pub fn of(member: Member, assessed: Standing, now: Month, office_rules: Rules) -
   all_over = max(entries[entries.size - 1].month + 1, now)
 
   // The panic below can't happen.
-  prove requirement.first_month(assessed.required, member.born, all_over, office_rules) is not none
+  prove requirement.first_claim(assessed.required, member.born, all_over, office_rules) is not none
 
-  claim_from = requirement.first_month(assessed.required, member.born, all_over, office_rules)
+  claim_from = requirement.first_claim(assessed.required, member.born, all_over, office_rules)
     else panic("a plan's months are over while the member can still claim")
   to_pay = entries.count(entry => entry.pay_by is not none)
   prove entries.count(entry => entry.pay_by is none) + to_pay == entries.size
@@ -145,7 +145,7 @@ fn options_for(member: Member, assessed: Standing, now: Month, office_rules: Rul
   }
 
   life = history.of(member, now, office_rules)
-  last_claim = requirement.last_month(assessed.required, member.born, office_rules)
+  last_claim = requirement.last_claim(assessed.required, member.born, office_rules)
   may_verify = assessed.outlook is :needs_verification
 
   var options = List<Entry>()

@@ -1,4 +1,4 @@
-// Proves what unverified periods and missing rules can do to a plan.
+// The lemmas that plan's claims rest on, and what unverified periods can do to a last chance.
 
 part of plan
 
@@ -113,8 +113,26 @@ proof fn missing_rules_are_counted(
   require every entry in entries { follows_rules(entry, member, assessed, now, office_rules) }
 
   claim every entry in entries {
-    if is_on_record_with_no_rule(member, entry.month) { assessed.totals.lacking_rule > 0 }
+    if is_on_record_with_no_rule(member, entry.month) { assessed.totals.no_rule > 0 }
   } by {
     history.no_month_is_missed(member, entry.month, now, office_rules)
   }
+}
+
+proof fn counts_dates(options: [Entry], start: Int) {
+  claim open_in(options, start)
+    == options.filter_map(entry => entry.pay_by).count(date => start <= date)
+
+  if options.size > 0 { counts_dates(options[..options.size - 1], start) }
+}
+
+proof fn counts_in_sorted(dates: [Int], at: Int) {
+  require 0 <= at < dates.size
+  require every i in 0..dates.size {
+    every j in 0..i { dates[j] <= dates[i] }
+  }
+
+  spec last = dates[at]
+  claim dates.count(date => last <= date) >= dates.size - at
+  claim dates.count(date => last + 1 <= date) < dates.size - at
 }

@@ -80,7 +80,7 @@ spec fn step_in(
   now: Month,
   office_rules: Rules,
 ) -> Step? {
-  if month >= requirement.last_month(assessed.required, member.born, office_rules) { return none }
+  if month >= requirement.last_claim(assessed.required, member.born, office_rules) { return none }
 
   judged = verdict.judge(member, month, now, office_rules)
   if judged.payment is :repairable(_) { return :back_pay }
@@ -103,7 +103,7 @@ spec fn follows_rules(
   now: Month,
   office_rules: Rules,
 ) -> Bool {
-  last_claim = requirement.last_month(assessed.required, member.born, office_rules)
+  last_claim = requirement.last_claim(assessed.required, member.born, office_rules)
   due = office_rules.contributions.in_force(entry.month, calendar.age_in(entry.month, member.born))
   deadline = entry.month + if due is some(:compulsory(window)) { window } else { 0 }
   step_in(entry.month, member, assessed, now, office_rules) == entry.step
@@ -119,22 +119,4 @@ spec fn follows_rules(
     } else {
       entry.gap_deadline is none
     })
-}
-
-proof fn counts_dates(options: [Entry], start: Int) {
-  claim open_in(options, start)
-    == options.filter_map(entry => entry.pay_by).count(date => start <= date)
-
-  if options.size > 0 { counts_dates(options[..options.size - 1], start) }
-}
-
-proof fn counts_in_sorted(dates: [Int], at: Int) {
-  require 0 <= at < dates.size
-  require every i in 0..dates.size {
-    every j in 0..i { dates[j] <= dates[i] }
-  }
-
-  spec last = dates[at]
-  claim dates.count(date => last <= date) >= dates.size - at
-  claim dates.count(date => last + 1 <= date) < dates.size - at
 }

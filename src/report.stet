@@ -16,8 +16,9 @@ pub fn text(
 ) -> Text {
   var report = "Outlook on {today}\n{tables.outlooks(standings).aligned()}"
 
-  unverified =
-    standings.count(member => member.totals.unverified > 0 or member.totals.unverified_amount > 0)
+  unverified = standings.count(
+    assessed => assessed.totals.unverified > 0 or assessed.totals.unverified_amount > 0
+  )
   if unverified > 0 {
     report.add(
       "\nMembers with unverified months, which aren't counted as confirmed: {unverified}\n"
@@ -40,11 +41,11 @@ pub fn text(
 }
 
 pub fn no_rule_warning(standings: [Standing]) -> Text? {
-  lacking_rule = standings.count(member => member.totals.lacking_rule > 0)
-  if lacking_rule == 0 { return none }
+  members = standings.count(assessed => assessed.totals.no_rule > 0)
+  if members == 0 { return none }
 
   """
-    Warning: members with recorded months that no rule covers: {lacking_rule}
+    Warning: members with recorded months that no rule covers: {members}
     Those records earned nothing. The members command shows whose they are, under no_rule.
     """
 }

@@ -32,8 +32,8 @@ pub fn ahead(born: time.Date, now: Month, office_rules: Rules) -> List<Requireme
     .sorted_by(found => found.first)
 }
 
-// Returns the first month, from `from` on, in which the member would need just that many.
-pub fn first_month(
+// Returns the first month, from `from` on, in which the member could claim with just that many.
+pub fn first_claim(
   months: MonthCount,
   born: time.Date,
   from: Month,
@@ -52,9 +52,9 @@ pub fn first_month(
   ahead(born, from, office_rules).first_where(found => found.months == months)?.first
 }
 
-// Returns the last month in which the member would need just that many, or -1 if they never would.
+// Returns the last month in which the member could claim with just that many, or -1 if none.
 // It looks at every rule, so that it makes no difference if the table splits one into several rows.
-pub fn last_month(months: MonthCount, born: time.Date, office_rules: Rules) -> Int {
+pub fn last_claim(months: MonthCount, born: time.Date, office_rules: Rules) -> Int {
   claim -1 <= result <= calendar.last_month
   claim if result >= 0 { needed_in(result, born, office_rules) == months }
   claim every month: Month {

@@ -21,7 +21,7 @@ pub data Totals {
   unverified: Int,         // what verifying every record would add to `confirmed`
   unverified_amount: Int,  // and to `amount`
   only_by_verifying: Int,  // the unverified months that aren't counted as repairable too
-  lacking_rule: Int,
+  no_rule: Int,
   next_deadline: Int?,
 }
 
@@ -106,7 +106,7 @@ pub fn assess(member: Member, now: Month, office_rules: Rules) -> Standing {
 
   // A member is asked for the least that would be enough, of the months that come in time.
   spec in_time =
-    over_by(whole_life, requirement.last_month(result.required, member.born, office_rules))
+    over_by(whole_life, requirement.last_claim(result.required, member.born, office_rules))
   spec if_paying_on = in_time.count(month => counts_by_paying_on(month))
   spec if_back_paying = in_time.count(month => counts_by_back_paying(month))
   spec if_paying_all = in_time.count(month => counts_by_paying_all(month))
@@ -138,7 +138,7 @@ pub fn assess(member: Member, now: Month, office_rules: Rules) -> Standing {
       and result.totals.compulsory_ahead
         == months.count(month => month.payment is :compulsory_ahead(_))
       and result.totals.voluntary_ahead == months.count(month => month.payment is :voluntary_ahead)
-      and result.totals.lacking_rule == months.count(month => month.earned.lacks_rule)
+      and result.totals.no_rule == months.count(month => month.earned.lacks_rule)
   }
 
   claim if succeeds {
@@ -169,9 +169,9 @@ pub fn assess(member: Member, now: Month, office_rules: Rules) -> Standing {
   outlook = outlook_for(usable, required)
 
   // The outlook is right for the months in time, and those include every confirmed one.
-  spec last_chance = requirement.last_month(required, member.born, office_rules)
-  spec earlier = over_by(life, last_chance)
-  prove last_chance >= now
+  spec last_claim = requirement.last_claim(required, member.born, office_rules)
+  spec earlier = over_by(life, last_claim)
+  prove last_claim >= now
   prove if timely.size == months.size { earlier == months }
   prove usable == add_up(earlier)
   proof asks_for_enough(earlier, required)
@@ -247,7 +247,7 @@ fn can_meet(
   office_rules: Rules,
   may_verify: Bool,
 ) -> Bool {
-  spec in_time = over_by(life, requirement.last_month(required, born, office_rules))
+  spec in_time = over_by(life, requirement.last_claim(required, born, office_rules))
   claim if may_verify {
     result == (in_time.count(month => could_count(month)) >= required)
   } else {
@@ -270,8 +270,8 @@ pub fn in_time_for(
   life: History,
   office_rules: Rules,
 ) -> [Verdict] {
-  last_chance = requirement.last_month(required, born, office_rules)
-  life.verdicts.first_items(max(last_chance - life.first, 0))
+  last_claim = requirement.last_claim(required, born, office_rules)
+  life.verdicts.first_items(max(last_claim - life.first, 0))
 }
 
 fn add_up(months: [Verdict]) -> Totals {
@@ -317,7 +317,7 @@ fn add_up(months: [Verdict]) -> Totals {
     only_by_verifying: months.count(
       month => month.awaits_verification() and month.payment is not :repairable(_)
     ),
-    lacking_rule: months.count(month => month.earned.lacks_rule),
+    no_rule: months.count(month => month.earned.lacks_rule),
     next_deadline: months.filter_map(month => month.open_deadline()).min(),
   }
 }

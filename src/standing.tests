@@ -26,7 +26,7 @@ test "each month is added to its total once" {
     unverified: 3,
     unverified_amount: whole * 3 + whole / 2,
     only_by_verifying: 2,
-    lacking_rule: 2,
+    no_rule: 2,
     next_deadline: month("2027-01"),
   }
 }
@@ -169,7 +169,7 @@ test "a member's totals and outlook agree with the model" (
     expect (totals.amount, totals.unverified_amount)
       == (sums.amount * whole / model.full_share, sums.unverified_amount * whole / model.full_share)
     expect (totals.repairable, totals.lapsed) == (sums.deadlines.size, sums.lapsed)
-    expect totals.lacking_rule == sums.lacking_rule
+    expect totals.no_rule == sums.no_rule
     expect totals.next_deadline.map(last => calendar.last_day_text(last))
       == sums.deadlines.min().map(day => "{day}")
   }

@@ -90,7 +90,7 @@ pub proof fn outlook_rests_on_confirmed_periods(
   prove can_meet(of_a.required, a.born, life_a, office_rules, may_verify: false)
   same_requirement(a.born, life_a, life_b, now, office_rules)
   prove of_b.required == of_a.required
-  spec last_claim = requirement.last_month(of_a.required, a.born, office_rules)
+  spec last_claim = requirement.last_claim(of_a.required, a.born, office_rules)
   same_by_paying(over_by(life_a, last_claim), over_by(life_b, last_claim))
   same_counts(life_a.verdicts, life_b.verdicts)
 }
@@ -118,7 +118,7 @@ proof fn same_requirement(
     can_meet(next.months, born, a, office_rules, may_verify: false)
       == can_meet(next.months, born, b, office_rules, may_verify: false)
   } by {
-    spec last = requirement.last_month(next.months, born, office_rules)
+    spec last = requirement.last_claim(next.months, born, office_rules)
     same_by_paying(over_by(a, last), over_by(b, last))
   }
 
@@ -262,6 +262,6 @@ proof fn no_chance_is_missed(
   }
 
   if needed_in(claimed, born, office_rules) is some(needed) {
-    waiting_loses_no_month(life, claimed, requirement.last_month(needed, born, office_rules))
+    waiting_loses_no_month(life, claimed, requirement.last_claim(needed, born, office_rules))
   }
 }

@@ -39,7 +39,8 @@ pub fn outlooks(standings: [Standing]) -> Table {
   claim result.rows.size == Outlook.all.size + 1
   claim every outlook: Outlook {
     result.rows[Int(outlook)][0] == outlook.name
-      and result.rows[Int(outlook)][1] == "{standings.count(member => member.outlook == outlook)}"
+      and result.rows[Int(outlook)][1]
+        == "{standings.count(assessed => assessed.outlook == outlook)}"
   }
 
   // Those rows add up to the total below them, so nobody is left out or counted twice.
@@ -48,7 +49,7 @@ pub fn outlooks(standings: [Standing]) -> Table {
 
   var rows = List<List<Text>>()
   for outlook in Outlook.all {
-    count = standings.count(member => member.outlook == outlook)
+    count = standings.count(assessed => assessed.outlook == outlook)
     rows.push([outlook.name, "{count}", outlook.meaning])
   }
 
@@ -90,7 +91,7 @@ pub fn members(standings: [Standing]) -> Table {
       deadline_cell(totals.next_deadline),
       "{totals.compulsory_ahead}",
       "{totals.voluntary_ahead}",
-      "{totals.lacking_rule}",
+      "{totals.no_rule}",
     ])
   }
 
