@@ -12,17 +12,16 @@ import ./verdict { Verdict }
 
 // These count months, apart from the two amounts, which add up shares.
 pub data Totals {
-  confirmed: Int,
-  amount: Int,
-  repairable: Int,
-  lapsed: Int,
-  compulsory_ahead: Int,
-  voluntary_ahead: Int,
-  unverified: Int,         // what verifying every record would add to `confirmed`
-  unverified_amount: Int,  // and to `amount`
-  only_by_verifying: Int,  // the unverified months that aren't counted as repairable too
-  no_rule: Int,
-  next_deadline: Int?,
+  confirmed: Int = 0,
+  amount: Int = 0,
+  repairable: Int = 0,
+  lapsed: Int = 0,
+  compulsory_ahead: Int = 0,
+  voluntary_ahead: Int = 0,
+  unverified: Int = 0,         // what verifying every record would add to `confirmed`
+  unverified_amount: Int = 0,  // and to `amount`
+  no_rule: Int = 0,
+  next_deadline: Int? = none,
 }
 
 // From best to worst. Each case may need what the ones above it need, too.
@@ -163,18 +162,15 @@ pub fn assess(member: Member, now: Month, office_rules: Rules) -> Standing {
     else fail NoRequirement { id: member.id }
   totals = add_up(life.verdicts)
 
-  // Adding up is slow, so it isn't done twice in the usual case, where every month is in time.
   timely = in_time_for(required, member.born, life, office_rules)
-  usable = if timely.size == life.verdicts.size { totals } else { add_up(timely) }
-  outlook = outlook_for(usable, required)
+  reach = reach_of(timely)
+  outlook = reach.outlook(required)
 
   // The outlook is right for the months in time, and those include every confirmed one.
   spec last_claim = requirement.last_claim(required, member.born, office_rules)
   spec earlier = over_by(life, last_claim)
   prove last_claim >= now
   prove if timely.size == months.size { earlier == months }
-  prove usable == add_up(earlier)
-  proof asks_for_enough(earlier, required)
   proof later_months_only_add(months, earlier.size)
   proof deadline_belongs_to_a_gap(months)
 
@@ -198,7 +194,7 @@ pub fn assess(member: Member, now: Month, office_rules: Rules) -> Standing {
     required,
     totals,
     outlook,
-    spare: usable.within_reach() - required,
+    spare: reach.by_paying_all - required,
   }
 }
 
@@ -254,13 +250,8 @@ fn can_meet(
     result == (in_time.count(month => counts_by_paying_all(month)) >= required)
   }
 
-  usable = in_time_for(required, born, life, office_rules).count(month => {
-    month.earned.confirmed.is_qualifying
-      or (may_verify and month.awaits_verification())
-      or month.payment is not :not_due | :lapsed(_)
-  })
-
-  usable >= required
+  reach = reach_of(in_time_for(required, born, life, office_rules))
+  required <= if may_verify { reach.by_verifying } else { reach.by_paying_all }
 }
 
 // Returns the months that will be over while the member can still claim with that many.
@@ -275,72 +266,97 @@ pub fn in_time_for(
 }
 
 fn add_up(months: [Verdict]) -> Totals {
-  // No month is in two of the totals that an outlook adds together.
-  spec are_consistent = months.all(month => is_consistent(month))
-  claim if are_consistent {
-    result.confirmed + result.compulsory_ahead == months.count(month => counts_by_paying_on(month))
-  }
+  // Each total adds up just the months that were judged so, and each of them once.
+  claim result.confirmed == months.count(month => month.earned.confirmed.is_qualifying)
+  claim result.amount == months.sum(month => Int(month.earned.confirmed.share))
+  claim result.repairable == months.count(month => month.payment is :repairable(_))
+  claim result.lapsed == months.count(month => month.payment is :lapsed(_))
+  claim result.compulsory_ahead == months.count(month => month.payment is :compulsory_ahead(_))
+  claim result.voluntary_ahead == months.count(month => month.payment is :voluntary_ahead)
+  claim result.no_rule == months.count(month => month.earned.lacks_rule)
 
-  claim if are_consistent {
-    result.confirmed + result.compulsory_ahead + result.repairable
-      == months.count(month => counts_by_back_paying(month))
-  }
-
-  claim if are_consistent {
-    result.within_reach() == months.count(month => counts_by_paying_all(month))
-  }
-
-  claim if are_consistent {
-    result.within_reach() + result.only_by_verifying == months.count(month => could_count(month))
-  }
-
+  // The unverified totals make up the rest of what the months would earn if verified.
+  claim result.unverified == months.count(month => month.awaits_verification())
   claim if months.all(month => is_kept_if_verified(month)) {
     result.confirmed + result.unverified
       == months.count(month => month.earned.if_verified.is_qualifying)
   }
 
-  claim result.only_by_verifying <= result.unverified
   claim result.amount + result.unverified_amount
     == months.sum(month => Int(month.earned.if_verified.share))
 
-  Totals {
-    confirmed: months.count(month => month.earned.confirmed.is_qualifying),
-    amount: months.sum(month => Int(month.earned.confirmed.share)),
-    repairable: months.count(month => month.payment is :repairable(_)),
-    lapsed: months.count(month => month.payment is :lapsed(_)),
-    compulsory_ahead: months.count(month => month.payment is :compulsory_ahead(_)),
-    voluntary_ahead: months.count(month => month.payment is :voluntary_ahead),
-    unverified: months.count(month => month.awaits_verification()),
-    unverified_amount: months.sum(
-      month => Int(month.earned.if_verified.share) - month.earned.confirmed.share
-    ),
-    only_by_verifying: months.count(
-      month => month.awaits_verification() and month.payment is not :repairable(_)
-    ),
-    no_rule: months.count(month => month.earned.lacks_rule),
-    next_deadline: months.filter_map(month => month.open_deadline()).min(),
+  // The deadline is the nearest of the repairable gaps'.
+  claim if result.next_deadline is some(deadline) {
+    any month in months { month.payment == :repairable(deadline) }
   }
+
+  claim every month in months {
+    if month.payment is :repairable(deadline) {
+      result.next_deadline is some(next) and next <= deadline
+    }
+  }
+
+  var totals = Totals {}
+  for month in months {
+    earned = month.earned
+    totals.confirmed += Int(earned.confirmed.is_qualifying)
+    totals.amount += earned.confirmed.share
+    totals.unverified += Int(month.awaits_verification())
+    totals.unverified_amount += Int(earned.if_verified.share) - earned.confirmed.share
+    totals.no_rule += Int(earned.lacks_rule)
+    match month.payment {
+      :not_due => {}
+      :lapsed(_) => totals.lapsed += 1
+      :compulsory_ahead(_) => totals.compulsory_ahead += 1
+      :voluntary_ahead => totals.voluntary_ahead += 1
+      :repairable(deadline) => {
+        totals.repairable += 1
+        totals.next_deadline = min(deadline, totals.next_deadline else deadline)
+      }
+    }
+  }
+
+  totals
 }
 
-// The months that the member would have by paying all that can still be paid.
-fn Totals.within_reach(self) -> Int {
-  @confirmed + @compulsory_ahead + @repairable + @voluntary_ahead
+// The months that a member would have by doing more and more. Each count includes those above it.
+data Reach {
+  confirmed: Int = 0,
+  by_paying_on: Int = 0,
+  by_back_paying: Int = 0,
+  by_paying_all: Int = 0,
+  by_verifying: Int = 0,
 }
 
-fn outlook_for(totals: Totals, required: Int) -> Outlook {
-  if totals.confirmed >= required {
-    :qualified
-  } else if totals.confirmed + totals.compulsory_ahead >= required {
-    :on_track
-  } else if totals.confirmed + totals.compulsory_ahead + totals.repairable >= required {
-    :needs_back_payment
-  } else if totals.within_reach() >= required {
-    :needs_voluntary
-  } else if totals.within_reach() + totals.only_by_verifying >= required {
-    :needs_verification
-  } else {
-    :out_of_reach
+fn reach_of(months: [Verdict]) -> Reach {
+  claim result.confirmed == months.count(month => month.earned.confirmed.is_qualifying)
+  claim result.by_paying_on == months.count(month => counts_by_paying_on(month))
+  claim result.by_back_paying == months.count(month => counts_by_back_paying(month))
+  claim result.by_paying_all == months.count(month => counts_by_paying_all(month))
+  claim result.by_verifying == months.count(month => could_count(month))
+
+  var reach = Reach {}
+  for month in months {
+    is_confirmed = month.earned.confirmed.is_qualifying
+    if_paying_on = is_confirmed or month.payment is :compulsory_ahead(_)
+    if_back_paying = if_paying_on or month.payment is :repairable(_)
+    if_paying_all = if_back_paying or month.payment is :voluntary_ahead
+    reach.confirmed += Int(is_confirmed)
+    reach.by_paying_on += Int(if_paying_on)
+    reach.by_back_paying += Int(if_back_paying)
+    reach.by_paying_all += Int(if_paying_all)
+    reach.by_verifying += Int(if_paying_all or month.awaits_verification())
   }
+
+  reach
+}
+
+fn Reach.outlook(self, required: Int) -> Outlook {
+  if @confirmed >= required { return :qualified }
+  if @by_paying_on >= required { return :on_track }
+  if @by_back_paying >= required { return :needs_back_payment }
+  if @by_paying_all >= required { return :needs_voluntary }
+  if @by_verifying >= required { :needs_verification } else { :out_of_reach }
 }
 
 spec fn applies_between(
@@ -368,15 +384,6 @@ spec fn counts_under(outlook: Outlook, month: Verdict) -> Bool {
     :needs_back_payment => counts_by_back_paying(month)
     :needs_voluntary => counts_by_paying_all(month)
     :needs_verification | :out_of_reach => could_count(month)
-  }
-}
-
-spec fn is_consistent(month: Verdict) -> Bool {
-  if month.earned.confirmed.is_qualifying {
-    month.payment is :not_due
-  } else {
-    not (month.earned.if_verified.is_qualifying
-      and month.payment is :compulsory_ahead(_) | :voluntary_ahead)
   }
 }
 

@@ -25,9 +25,19 @@ test "each month is added to its total once" {
     voluntary_ahead: 120,
     unverified: 3,
     unverified_amount: whole * 3 + whole / 2,
-    only_by_verifying: 2,
     no_rule: 2,
     next_deadline: month("2027-01"),
+  }
+
+  // One of the three unverified months is a repairable gap too, so verifying adds only two.
+  life =
+    history.of(member_with("1970-04-02", periods), month("2027-01"), rules.parse(example_rules))
+  expect reach_of(life.verdicts) == Reach {
+    confirmed: 29,
+    by_paying_on: 29 + 39,
+    by_back_paying: 29 + 39 + 25,
+    by_paying_all: 29 + 39 + 25 + 120,
+    by_verifying: 29 + 39 + 25 + 120 + 2,
   }
 }
 

@@ -182,26 +182,6 @@ proof fn same_credits(hoped: [Verdict], verified: [Verdict]) {
   }
 }
 
-proof fn asks_for_enough(months: [Verdict], required: MonthCount) {
-  require months.all(month => is_consistent(month))
-
-  spec outlook = outlook_for(add_up(months), required)
-  claim (outlook is :out_of_reach) == (months.count(month => could_count(month)) < required)
-  claim outlook is :out_of_reach or months.count(month => counts_under(outlook, month)) >= required
-
-  counts_by_outlook(months, outlook)
-}
-
-proof fn counts_by_outlook(months: [Verdict], outlook: Outlook) {
-  claim months.count(month => counts_under(outlook, month)) == match outlook {
-    :qualified => months.count(month => month.earned.confirmed.is_qualifying)
-    :on_track => months.count(month => counts_by_paying_on(month))
-    :needs_back_payment => months.count(month => counts_by_back_paying(month))
-    :needs_voluntary => months.count(month => counts_by_paying_all(month))
-    :needs_verification | :out_of_reach => months.count(month => could_count(month))
-  }
-}
-
 proof fn later_months_only_add(months: [Verdict], cut: Int) {
   require 0 <= cut <= months.size
   require every at in cut..months.size { not months[at].earned.confirmed.is_qualifying }
