@@ -37,6 +37,11 @@ fn span(born: time.Date, now: Month, office_rules: Rules) -> (Month, Int) {
   (calendar.month_of(born), end)
 }
 
+// The months that can have been earned by the time that a pension is claimed.
+pub spec fn over_by(life: History, claimed: Int) -> [Verdict] {
+  life.verdicts[..(claimed - life.first).clamp(0, life.verdicts.size)]
+}
+
 // A month that a history leaves out earns nothing, and can't be paid for.
 pub proof fn no_month_is_missed(member: Member, month: Month, now: Month, office_rules: Rules) {
   spec life = of(member, now, office_rules)

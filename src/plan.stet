@@ -4,6 +4,7 @@ part plan_lemmas, plan_rules
 
 import ./calendar { Month }
 import ./history
+import ./reach
 import ./records { Member, Period }
 import ./requirement { needed_in }
 import ./rules { Rules }
@@ -149,7 +150,7 @@ fn options_for(member: Member, assessed: Standing, now: Month, office_rules: Rul
   may_verify = assessed.outlook is :needs_verification
 
   var options = List<Entry>()
-  in_time = standing.in_time_for(assessed.required, member.born, life, office_rules)
+  in_time = requirement.in_time_for(assessed.required, member.born, life, office_rules)
   for at, judged in in_time {
     invariant is_in_calendar_order(options)
       and every entry in options { entry.month < life.first + at }
@@ -163,9 +164,9 @@ fn options_for(member: Member, assessed: Standing, now: Month, office_rules: Rul
 
     invariant options.size + in_time[..at].count(month => month.earned.confirmed.is_qualifying)
       == if may_verify {
-        in_time[..at].count(month => standing.could_count(month))
+        in_time[..at].count(month => reach.could_count(month))
       } else {
-        in_time[..at].count(month => standing.counts_by_paying_all(month))
+        in_time[..at].count(month => reach.counts_by_paying_all(month))
       }
 
     if entry_for(member, life.first + at, judged, may_verify, last_claim) is some(entry) {
@@ -174,7 +175,7 @@ fn options_for(member: Member, assessed: Standing, now: Month, office_rules: Rul
   }
 
   // The outlook counted the same months, and no more of them are confirmed than in the whole life.
-  prove in_time == standing.over_by(life, last_claim)
+  prove in_time == history.over_by(life, last_claim)
   prove life.verdicts == in_time + life.verdicts[in_time.size..]
   proof count_join(
     in_time,

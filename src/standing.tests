@@ -32,7 +32,7 @@ test "each month is added to its total once" {
   // One of the three unverified months is a repairable gap too, so verifying adds only two.
   life =
     history.of(member_with("1970-04-02", periods), month("2027-01"), rules.parse(example_rules))
-  expect reach_of(life.verdicts) == Reach {
+  expect reach.of(life.verdicts) == reach.Reach {
     confirmed: 29,
     by_paying_on: 29 + 39,
     by_back_paying: 29 + 39 + 25,

@@ -87,7 +87,7 @@ pub proof fn outlook_rests_on_confirmed_periods(
   }
 
   // Both can meet the same requirement by paying, so neither is held to one that needs verifying.
-  prove can_meet(of_a.required, a.born, life_a, office_rules, may_verify: false)
+  prove requirement.can_meet(of_a.required, a.born, life_a, office_rules, may_verify: false)
   same_requirement(a.born, life_a, life_b, now, office_rules)
   prove of_b.required == of_a.required
   spec last_claim = requirement.last_claim(of_a.required, a.born, office_rules)
@@ -108,22 +108,26 @@ proof fn same_requirement(
       and a.verdicts[at].payment == b.verdicts[at].payment
   }
 
-  claim if required_of(born, a, now, office_rules) is some(required)
-      and can_meet(required, born, a, office_rules, may_verify: false) {
-    required_of(born, b, now, office_rules) == required
+  claim if requirement.required_of(born, a, now, office_rules) is some(required)
+      and requirement.can_meet(required, born, a, office_rules, may_verify: false) {
+    requirement.required_of(born, b, now, office_rules) == required
   }
 
   spec ahead = requirement.ahead(born, now, office_rules)
   prove every next in ahead {
-    can_meet(next.months, born, a, office_rules, may_verify: false)
-      == can_meet(next.months, born, b, office_rules, may_verify: false)
+    requirement.can_meet(next.months, born, a, office_rules, may_verify: false)
+      == requirement.can_meet(next.months, born, b, office_rules, may_verify: false)
   } by {
     spec last = requirement.last_claim(next.months, born, office_rules)
     same_by_paying(over_by(a, last), over_by(b, last))
   }
 
-  prove ahead.first_where(next => can_meet(next.months, born, a, office_rules, may_verify: false))
-    == ahead.first_where(next => can_meet(next.months, born, b, office_rules, may_verify: false))
+  prove ahead.first_where(
+    next => requirement.can_meet(next.months, born, a, office_rules, may_verify: false)
+  )
+    == ahead.first_where(
+      next => requirement.can_meet(next.months, born, b, office_rules, may_verify: false)
+    )
 }
 
 proof fn same_by_paying(a: [Verdict], b: [Verdict]) {
@@ -206,42 +210,5 @@ proof fn deadline_belongs_to_a_gap(months: [Verdict]) {
     any month in months { month.payment == :repairable(deadline) }
   } else {
     totals.repairable == 0
-  }
-}
-
-proof fn waiting_loses_no_month(life: History, earlier: Int, later: Int) {
-  claim if earlier <= later {
-    over_by(life, earlier).count(month => could_count(month))
-        <= over_by(life, later).count(month => could_count(month))
-      and over_by(life, earlier).count(month => counts_by_paying_all(month))
-        <= over_by(life, later).count(month => counts_by_paying_all(month))
-  }
-}
-
-// A member who could claim in some month is held to a requirement that they can meet.
-proof fn no_chance_is_missed(
-  born: time.Date,
-  life: History,
-  now: Month,
-  office_rules: Rules,
-  claimed: Month,
-) {
-  claim if claimed >= now
-      and needed_in(claimed, born, office_rules) is some(needed)
-      and over_by(life, claimed).count(month => could_count(month)) >= needed {
-    required_of(born, life, now, office_rules) is some(required)
-      and can_meet(required, born, life, office_rules, may_verify: true)
-  }
-
-  // If they could do it by paying, they can meet that one by paying.
-  claim if claimed >= now
-      and needed_in(claimed, born, office_rules) is some(needed)
-      and over_by(life, claimed).count(month => counts_by_paying_all(month)) >= needed {
-    required_of(born, life, now, office_rules) is some(required)
-      and can_meet(required, born, life, office_rules, may_verify: false)
-  }
-
-  if needed_in(claimed, born, office_rules) is some(needed) {
-    waiting_loses_no_month(life, claimed, requirement.last_claim(needed, born, office_rules))
   }
 }

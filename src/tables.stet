@@ -8,8 +8,9 @@ import ./credit { Credit }
 import ./history { History }
 import ./plan { Entry }
 import ./plans { Summary }
+import ./reach { Outlook }
 import ./records { Member }
-import ./standing { Outlook, Standing }
+import ./standing { Standing }
 import ./verdict { Payment, Verdict }
 
 type Column { title: Text, align: unicode.Align, format: csv.ColumnFormat }
