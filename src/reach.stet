@@ -28,6 +28,10 @@ pub fn of(months: [Verdict]) -> Reach {
   claim result.by_paying_all == months.count(month => counts_by_paying_all(month))
   claim result.by_verifying == months.count(month => could_count(month))
 
+  // Doing more never gives fewer.
+  claim result.confirmed <= result.by_paying_on <= result.by_back_paying
+    and result.by_back_paying <= result.by_paying_all <= result.by_verifying
+
   var counts = Reach {}
   for month in months {
     is_confirmed = month.earned.confirmed.is_qualifying
@@ -50,6 +54,21 @@ pub fn Reach.outlook(self, required: Int) -> Outlook {
   if @by_back_paying >= required { return :needs_back_payment }
   if @by_paying_all >= required { return :needs_voluntary }
   if @by_verifying >= required { :needs_verification } else { :out_of_reach }
+}
+
+// The outlook is the first under which those months would be enough.
+pub spec fn asks_the_least(outlook: Outlook, months: [Verdict], required: Int) -> Bool {
+  confirmed = months.count(month => month.earned.confirmed.is_qualifying)
+  if_paying_on = months.count(month => counts_by_paying_on(month))
+  if_back_paying = months.count(month => counts_by_back_paying(month))
+  if_paying_all = months.count(month => counts_by_paying_all(month))
+  if_all_verified = months.count(month => could_count(month))
+  (outlook is :qualified) == (required <= confirmed)
+    and (outlook is :on_track) == (confirmed < required <= if_paying_on)
+    and (outlook is :needs_back_payment) == (if_paying_on < required <= if_back_paying)
+    and (outlook is :needs_voluntary) == (if_back_paying < required <= if_paying_all)
+    and (outlook is :needs_verification) == (if_paying_all < required <= if_all_verified)
+    and (outlook is :out_of_reach) == (if_all_verified < required)
 }
 
 // Whether the month counts for someone who does just what the outlook asks.
@@ -79,4 +98,14 @@ pub spec fn could_count(month: Verdict) -> Bool {
   month.earned.confirmed.is_qualifying
     or month.earned.if_verified.is_qualifying
     or month.payment is :repairable(_) | :compulsory_ahead(_) | :voluntary_ahead
+}
+
+pub proof fn counts_by_outlook(months: [Verdict], outlook: Outlook) {
+  claim months.count(month => counts_under(outlook, month)) == match outlook {
+    :qualified => months.count(month => month.earned.confirmed.is_qualifying)
+    :on_track => months.count(month => counts_by_paying_on(month))
+    :needs_back_payment => months.count(month => counts_by_back_paying(month))
+    :needs_voluntary => months.count(month => counts_by_paying_all(month))
+    :needs_verification | :out_of_reach => months.count(month => could_count(month))
+  }
 }

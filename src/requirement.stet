@@ -138,6 +138,8 @@ pub fn in_time_for(
   life: History,
   office_rules: Rules,
 ) -> [Verdict] {
+  claim result == over_by(life, last_claim(required, born, office_rules))
+
   life.verdicts.first_items(max(last_claim(required, born, office_rules) - life.first, 0))
 }
 

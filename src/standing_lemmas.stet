@@ -1,6 +1,108 @@
-// Proves what unverified periods can and can't do to a member's totals, and what an outlook means.
+// Proves what an outlook means for a member, and what unverified periods can and can't change.
 
 part of standing
+
+// Anyone not out of reach who does what their outlook asks has enough, while that's required.
+pub proof fn what_is_asked_is_enough(
+  member: Member,
+  assessed: Standing,
+  now: Month,
+  office_rules: Rules,
+) {
+  require assessed == assess(member, now, office_rules)
+
+  spec life = history.of(member, now, office_rules)
+  claim assessed.outlook is :out_of_reach or any claimed: Month {
+    claimed >= now
+      and needed_in(claimed, member.born, office_rules) == assessed.required
+      and over_by(life, claimed).count(month => counts_under(assessed.outlook, month))
+        >= assessed.required
+  }
+
+  spec last_claim = requirement.last_claim(assessed.required, member.born, office_rules)
+  prove last_claim >= now
+  reach.counts_by_outlook(over_by(life, last_claim), assessed.outlook)
+}
+
+// Nobody is asked for something that they can't do.
+pub proof fn what_is_asked_can_be_done(
+  member: Member,
+  assessed: Standing,
+  now: Month,
+  office_rules: Rules,
+) {
+  require assessed == assess(member, now, office_rules)
+
+  claim if assessed.outlook is :needs_back_payment { assessed.totals.next_deadline is not none }
+  claim if assessed.outlook is :needs_voluntary { assessed.totals.voluntary_ahead > 0 }
+  claim if assessed.outlook is :needs_verification { assessed.totals.unverified > 0 }
+
+  spec life = history.of(member, now, office_rules)
+  spec in_time = over_by(life, requirement.last_claim(assessed.required, member.born, office_rules))
+  steps_add_their_own_months(life.verdicts, in_time.size)
+}
+
+// In the first months of a life, a step can only add months of its own sort.
+proof fn steps_add_their_own_months(months: [Verdict], cut: Int) {
+  require 0 <= cut <= months.size
+
+  spec first = months[..cut]
+  spec if_paying_on = first.count(month => counts_by_paying_on(month))
+  spec if_back_paying = first.count(month => counts_by_back_paying(month))
+  spec if_paying_all = first.count(month => counts_by_paying_all(month))
+  spec if_all_verified = first.count(month => could_count(month))
+  claim if_back_paying - if_paying_on <= months.count(month => month.payment is :repairable(_))
+  claim if_paying_all - if_back_paying <= months.count(month => month.payment is :voluntary_ahead)
+  claim if_all_verified - if_paying_all <= months.count(month => month.awaits_verification())
+
+  if months.size > 0 {
+    steps_add_their_own_months(months[..months.size - 1], min(cut, months.size - 1))
+  }
+}
+
+// Nobody is given up on who could have enough to claim in some month to come. Nor is anybody left
+// to rely on an unverified period who could have enough by paying.
+pub proof fn nobody_is_given_up_on(
+  member: Member,
+  assessed: Standing,
+  claimed: Month,
+  needed: MonthCount,
+  now: Month,
+  office_rules: Rules,
+) {
+  require assessed == assess(member, now, office_rules)
+  require claimed >= now and needed_in(claimed, member.born, office_rules) == needed
+
+  spec life = history.of(member, now, office_rules)
+  claim if assessed.outlook is :out_of_reach {
+    over_by(life, claimed).count(month => could_count(month)) < needed
+  }
+
+  claim if assessed.outlook is :needs_verification {
+    over_by(life, claimed).count(month => counts_by_paying_all(month)) < needed
+  }
+
+  requirement.no_chance_is_missed(member.born, life, now, office_rules, claimed)
+}
+
+// A confirmed month is over already, so it's in time for any requirement that's still to come.
+proof fn confirmed_months_come_in_time(
+  member: Member,
+  required: MonthCount,
+  now: Month,
+  office_rules: Rules,
+) {
+  spec life = history.of(member, now, office_rules)
+  spec last_claim = requirement.last_claim(required, member.born, office_rules)
+  spec in_time = over_by(life, last_claim)
+  claim if last_claim >= now {
+    in_time.count(month => month.earned.confirmed.is_qualifying)
+      == life.verdicts.count(month => month.earned.confirmed.is_qualifying)
+  }
+
+  prove life.verdicts == in_time + life.verdicts[in_time.size..]
+  count_join(in_time, life.verdicts[in_time.size..], month => month.earned.confirmed.is_qualifying)
+}
 
 // No unverified period, repeated period or order of periods changes a confirmed total or a
 // deadline.
@@ -183,32 +285,5 @@ proof fn same_credits(hoped: [Verdict], verified: [Verdict]) {
 
   if hoped.size > 0 {
     same_credits(hoped[..hoped.size - 1], verified[..verified.size - 1])
-  }
-}
-
-proof fn later_months_only_add(months: [Verdict], cut: Int) {
-  require 0 <= cut <= months.size
-  require every at in cut..months.size { not months[at].earned.confirmed.is_qualifying }
-
-  spec of_earlier = add_up(months[..cut])
-  spec of_all = add_up(months)
-  claim of_earlier.confirmed == of_all.confirmed
-  claim of_earlier.repairable <= of_all.repairable
-  claim of_earlier.voluntary_ahead <= of_all.voluntary_ahead
-  claim of_earlier.unverified <= of_all.unverified
-
-  prove months == months[..cut] + months[cut..]
-  count_join(months[..cut], months[cut..], month => month.earned.confirmed.is_qualifying)
-  count_join(months[..cut], months[cut..], month => month.payment is :repairable(_))
-  count_join(months[..cut], months[cut..], month => month.payment is :voluntary_ahead)
-  count_join(months[..cut], months[cut..], month => month.awaits_verification())
-}
-
-proof fn deadline_belongs_to_a_gap(months: [Verdict]) {
-  spec totals = add_up(months)
-  claim if totals.next_deadline is some(deadline) {
-    any month in months { month.payment == :repairable(deadline) }
-  } else {
-    totals.repairable == 0
   }
 }
