@@ -52,3 +52,22 @@ pub proof fn no_month_is_missed(member: Member, month: Month, now: Month, office
       and judged.payment is :not_due
   }
 }
+
+pub spec fn agree(a: [Verdict], b: [Verdict]) -> Bool {
+  a.size == b.size and every at in 0..a.size { verdict.agree(a[at], b[at]) }
+}
+
+// Two lives with the same confirmed periods agree, whatever unverified periods they have.
+pub proof fn lives_agree(a: Member, b: Member, now: Month, office_rules: Rules) {
+  require verdict.have_same_confirmed(a, b)
+
+  spec life_a = of(a, now, office_rules)
+  spec life_b = of(b, now, office_rules)
+  claim life_a.first == life_b.first and agree(life_a.verdicts, life_b.verdicts)
+
+  prove every at in 0..life_a.verdicts.size {
+    verdict.agree(life_a.verdicts[at], life_b.verdicts[at])
+  } by {
+    verdict.only_confirmed_periods_matter(a, b, life_a.first + at, now, office_rules)
+  }
+}

@@ -115,7 +115,13 @@ proof fn missing_rules_are_counted(
   claim every entry in entries {
     if is_on_record_with_no_rule(member, entry.month) { assessed.totals.no_rule > 0 }
   } by {
+    // The month lacks a rule, and is one of those that were added up.
+    spec life = history.of(member, now, office_rules)
     history.no_month_is_missed(member, entry.month, now, office_rules)
+    prove if is_on_record_with_no_rule(member, entry.month) {
+      life.first <= entry.month < life.first + life.verdicts.size
+        and life.verdicts[entry.month - life.first].earned.lacks_rule
+    }
   }
 }
 

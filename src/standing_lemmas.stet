@@ -114,52 +114,22 @@ pub proof fn totals_rest_on_confirmed_periods(
 ) {
   require verdict.have_same_confirmed(a, b)
 
-  spec of_a = add_up(history.of(a, now, office_rules).verdicts)
-  spec of_b = add_up(history.of(b, now, office_rules).verdicts)
-  claim of_a.confirmed == of_b.confirmed and of_a.amount == of_b.amount
-  claim of_a.repairable == of_b.repairable and of_a.next_deadline == of_b.next_deadline
-  claim of_a.lapsed == of_b.lapsed
-  claim of_a.compulsory_ahead == of_b.compulsory_ahead
-  claim of_a.voluntary_ahead == of_b.voluntary_ahead
+  spec months_a = history.of(a, now, office_rules).verdicts
+  spec months_b = history.of(b, now, office_rules).verdicts
+  claim confirmed_totals_agree(add_up(months_a), add_up(months_b))
 
-  spec life = history.of(a, now, office_rules)
-  prove every at in 0..life.verdicts.size {
-    life.verdicts[at].earned.confirmed
-        == history.of(b, now, office_rules).verdicts[at].earned.confirmed
-      and life.verdicts[at].payment == history.of(b, now, office_rules).verdicts[at].payment
-  } by {
-    // The totals agree because each month does.
-    verdict.only_confirmed_periods_matter(a, b, life.first + at, now, office_rules)
-  }
-
-  prove life.verdicts.filter_map(month => month.open_deadline())
-      == history.of(b, now, office_rules).verdicts.filter_map(month => month.open_deadline()) by {
-    same_deadlines(life.verdicts, history.of(b, now, office_rules).verdicts)
-  }
-
-  same_counts(life.verdicts, history.of(b, now, office_rules).verdicts)
+  history.lives_agree(a, b, now, office_rules)
+  same_counts(months_a, months_b)
 }
 
-proof fn same_counts(a: [Verdict], b: [Verdict]) {
-  require a.size == b.size
-  require every at in 0..a.size {
-    a[at].earned.confirmed == b[at].earned.confirmed and a[at].payment == b[at].payment
-  }
-
-  spec of_a = add_up(a)
-  spec of_b = add_up(b)
-  claim of_a.confirmed == of_b.confirmed and of_a.amount == of_b.amount
-  claim of_a.repairable == of_b.repairable and of_a.lapsed == of_b.lapsed
-  claim of_a.compulsory_ahead == of_b.compulsory_ahead
-  claim of_a.voluntary_ahead == of_b.voluntary_ahead
-}
-
-proof fn same_deadlines(a: [Verdict], b: [Verdict]) {
-  require a.size == b.size, every at in 0..a.size { a[at].payment == b[at].payment }
-
-  claim a.filter_map(month => month.open_deadline()) == b.filter_map(month => month.open_deadline())
-
-  if a.size > 0 { same_deadlines(a[..a.size - 1], b[..b.size - 1]) }
+pub spec fn confirmed_totals_agree(a: Totals, b: Totals) -> Bool {
+  a.confirmed == b.confirmed
+    and a.amount == b.amount
+    and a.repairable == b.repairable
+    and a.lapsed == b.lapsed
+    and a.compulsory_ahead == b.compulsory_ahead
+    and a.voluntary_ahead == b.voluntary_ahead
+    and a.next_deadline == b.next_deadline
 }
 
 // If a member can qualify without their unverified periods, none changes what they're held to, or
@@ -181,20 +151,14 @@ pub proof fn outlook_rests_on_confirmed_periods(
 
   spec life_a = history.of(a, now, office_rules)
   spec life_b = history.of(b, now, office_rules)
-  prove every at in 0..life_a.verdicts.size {
-    life_a.verdicts[at].earned.confirmed == life_b.verdicts[at].earned.confirmed
-      and life_a.verdicts[at].payment == life_b.verdicts[at].payment
-  } by {
-    verdict.only_confirmed_periods_matter(a, b, life_a.first + at, now, office_rules)
-  }
+  history.lives_agree(a, b, now, office_rules)
 
   // Both can meet the same requirement by paying, so neither is held to one that needs verifying.
   prove requirement.can_meet(of_a.required, a.born, life_a, office_rules, may_verify: false)
   same_requirement(a.born, life_a, life_b, now, office_rules)
   prove of_b.required == of_a.required
   spec last_claim = requirement.last_claim(of_a.required, a.born, office_rules)
-  same_by_paying(over_by(life_a, last_claim), over_by(life_b, last_claim))
-  same_counts(life_a.verdicts, life_b.verdicts)
+  same_counts(over_by(life_a, last_claim), over_by(life_b, last_claim))
 }
 
 proof fn same_requirement(
@@ -204,11 +168,7 @@ proof fn same_requirement(
   now: Month,
   office_rules: Rules,
 ) {
-  require a.first == b.first and a.verdicts.size == b.verdicts.size
-  require every at in 0..a.verdicts.size {
-    a.verdicts[at].earned.confirmed == b.verdicts[at].earned.confirmed
-      and a.verdicts[at].payment == b.verdicts[at].payment
-  }
+  require a.first == b.first and history.agree(a.verdicts, b.verdicts)
 
   claim if requirement.required_of(born, a, now, office_rules) is some(required)
       and requirement.can_meet(required, born, a, office_rules, may_verify: false) {
@@ -221,7 +181,7 @@ proof fn same_requirement(
       == requirement.can_meet(next.months, born, b, office_rules, may_verify: false)
   } by {
     spec last = requirement.last_claim(next.months, born, office_rules)
-    same_by_paying(over_by(a, last), over_by(b, last))
+    same_counts(over_by(a, last), over_by(b, last))
   }
 
   prove ahead.first_where(
@@ -232,19 +192,18 @@ proof fn same_requirement(
     )
 }
 
-proof fn same_by_paying(a: [Verdict], b: [Verdict]) {
-  require a.size == b.size
-  require every at in 0..a.size {
-    a[at].earned.confirmed == b[at].earned.confirmed and a[at].payment == b[at].payment
-  }
+// Months that agree give the same number in every count that leaves unverified periods out.
+proof fn same_counts(a: [Verdict], b: [Verdict]) {
+  require history.agree(a, b)
 
+  claim confirmed_totals_agree(add_up(a), add_up(b))
   claim a.count(month => counts_by_paying_on(month)) == b.count(month => counts_by_paying_on(month))
   claim a.count(month => counts_by_back_paying(month))
     == b.count(month => counts_by_back_paying(month))
   claim a.count(month => counts_by_paying_all(month))
     == b.count(month => counts_by_paying_all(month))
 
-  if a.size > 0 { same_by_paying(a[..a.size - 1], b[..b.size - 1]) }
+  if a.size > 0 { same_counts(a[..a.size - 1], b[..b.size - 1]) }
 }
 
 // The unverified totals are exactly what confirming every period would add.

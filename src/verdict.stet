@@ -53,7 +53,6 @@ pub fn judge(member: Member, month: Month, now: Month, office_rules: Rules) -> V
   }
 
   // A gap is repairable just while the window of its own month's rule is open.
-  claim if result.payment is :repairable(deadline) { is_gap and deadline >= now }
   claim if rule_then is some(:compulsory(window)) and is_gap and month + window >= now {
     result.payment is :repairable(deadline) and deadline == month + window
   } else {
@@ -185,6 +184,11 @@ pub spec fn have_same_confirmed(a: Member, b: Member) -> Bool {
     and (every period in b.periods { period.status is :unverified or a.periods.has(period) })
 }
 
+// The two differ at most in what unverified periods can change.
+pub spec fn agree(a: Verdict, b: Verdict) -> Bool {
+  a.earned.confirmed == b.earned.confirmed and a.payment == b.payment
+}
+
 // Two histories with the same confirmed periods, in any order and however often repeated, give a
 // month the same confirmed credit and the same deadline, whatever unverified periods they have.
 pub proof fn only_confirmed_periods_matter(
@@ -196,9 +200,7 @@ pub proof fn only_confirmed_periods_matter(
 ) {
   require have_same_confirmed(a, b)
 
-  claim judge(a, month, now, office_rules).earned.confirmed
-    == judge(b, month, now, office_rules).earned.confirmed
-  claim judge(a, month, now, office_rules).payment == judge(b, month, now, office_rules).payment
+  claim agree(judge(a, month, now, office_rules), judge(b, month, now, office_rules))
 }
 
 // `verified` is the member as they would be if each of their periods were confirmed.
