@@ -15,6 +15,7 @@ import ./rules { Rules }
 import ./sheet
 import ./standing { Standing }
 import ./tables
+import ./warnings
 
 // Classifies the months of members' pension records, and lists whom to contact first.
 data Options {
@@ -67,8 +68,29 @@ claim before history.of(member, now, _) { calendar.month_of(member.born) <= now 
 // Nor for one with a period that's said to end more than ten years after it.
 claim before history.of(member, now, _) { records.ends_are_believable(member, now) }
 
+// The three files, once they've been accepted for a report on `today`.
+type Input { today: time.Date, office_rules: Rules, members: Map<Text, Member> }
+  claim @office_rules.stays_compulsory()
+  claim every member in @members.values() { can_be_judged(member, calendar.month_of(@today)) }
+
 spec fn can_be_judged(member: Member, now: Month) -> Bool {
   calendar.month_of(member.born) <= now and records.ends_are_believable(member, now)
+}
+
+fn Input.now(self) -> Month { calendar.month_of(@today) }
+
+fn read_input(options: Options) -> Input {
+  today = options.on else calendar.date_in_japan(Clock.now())
+  office_rules = load(options.rules.text(), options.rules.path(), text => rules.parse(text))
+  var members =
+    load(options.members.text(), options.members.path(), text => records.parse_members(text, today))
+  load(
+    options.periods.text(),
+    options.periods.path(),
+    text => records.add_periods(edit members, text, calendar.month_of(today), office_rules),
+  )
+
+  Input { today, office_rules, members }
 }
 
 fn load<T: Owned>(name: Str, path: Path, parse: fn(Str) -> T fails sheet.Refused) -> T {
@@ -87,55 +109,40 @@ fn load<T: Owned>(name: Str, path: Path, parse: fn(Str) -> T fails sheet.Refused
   }
 }
 
-fn assess_all(members: Map<Text, Member>, now: Month, office_rules: Rules) -> List<Standing> {
-  proved require office_rules.stays_compulsory()
-  proved require every member in members.values() { can_be_judged(member, now) }
-
-  // Each member has one standing, and it's their own.
-  claim if succeeds {
-    result.size == members.size and every at, member in members.values() {
-      result[at] == standing.assess(member, now, office_rules)
-    }
-  }
-
-  members.map((_, member) => assess_one(member, now, office_rules))
+fn Input.member(self, id: Str) -> read Member {
+  @members.get(id)
+    else fail Stopped { exit_code: bad_request, messages: ["there is no member \"{id}\""] }
 }
 
-fn assess_one(member: Member, now: Month, office_rules: Rules) -> Standing {
-  proved require office_rules.stays_compulsory() and can_be_judged(member, now)
+fn Input.assess(self, member: Member) -> Standing {
+  proved require can_be_judged(member, @now())
 
-  standing.assess(member, now, office_rules) catch e {
+  standing.assess(member, @now(), @office_rules) catch e {
     message = "the rule table has no required rule for member \"{e.id}\", now or later"
     fail Stopped { exit_code: bad_data, messages: [message] }
   }
 }
 
-// Returns everybody's standing, and a summary of each plan.
-fn plan_all(
-  members: Map<Text, Member>,
-  now: Month,
-  office_rules: Rules,
-) -> (List<Standing>, List<Summary>) {
-  proved require office_rules.stays_compulsory()
-  proved require every member in members.values() { can_be_judged(member, now) }
-
+// Returns everybody's standing and, if they're wanted, the summaries of their plans. Those take as
+// long again.
+fn Input.assess_all(self, with_plans: Bool) -> (List<Standing>, List<Summary>) {
   // Each member has one standing, and it's their own.
   claim if succeeds {
-    result.0.size == members.size and every at, member in members.values() {
-      result.0[at] == standing.assess(member, now, office_rules)
+    result.0.size == @members.size and every at, member in @members.values() {
+      result.0[at] == standing.assess(member, @now(), @office_rules)
     }
   }
 
   // Each member who has a plan has one summary.
-  claim if succeeds {
+  claim if succeeds and with_plans {
     result.1.map(summary => summary.assessed)
       == result.0.filter(assessed => assessed.outlook is not :qualified | :out_of_reach)
   }
 
   var standings = List<Standing>(), summaries = List<Summary>()
-  for _, member in members {
-    assessed = assess_one(member, now, office_rules)
-    if plans.summary_of(member, assessed, now, office_rules) is some(summary) {
+  for _, member in @members {
+    assessed = @assess(member)
+    if with_plans and plans.summary_of(member, assessed, @now(), @office_rules) is some(summary) {
       summaries.push(summary)
     }
 
@@ -145,71 +152,71 @@ fn plan_all(
   (standings, summaries)
 }
 
-fn find_member(members: Map<Text, Member>, id: Str) -> read Member {
-  members.get(id)
-    else fail Stopped { exit_code: bad_request, messages: ["there is no member \"{id}\""] }
-}
+// Returns the warnings that a command gives, about the members that it assessed.
+fn warnings_for(command: Command, standings: [Standing], input: Input) -> List<Text> {
+  no_rule = warnings.no_rule(standings)
+  voluntary = warnings.voluntary(input.office_rules, input.now())
 
-fn warn(warning: Text?) {
-  if warning is some(text) { io.print_error(text) }
-}
-
-// A column wouldn't do, since a missing rule can be why a member has no row.
-fn warn_of_missing_rules(standings: [Standing], now: Month, office_rules: Rules) {
-  warn(report.no_rule_warning(standings))
-  warn(report.voluntary_warning(office_rules, now))
-}
-
-fn run(options: Options) {
-  today = options.on else calendar.date_in_japan(Clock.now())
-  now = calendar.month_of(today)
-  office_rules = load(options.rules.text(), options.rules.path(), text => rules.parse(text))
-  var members =
-    load(options.members.text(), options.members.path(), text => records.parse_members(text, today))
-  load(
-    options.periods.text(),
-    options.periods.path(),
-    text => records.add_periods(edit members, text, now, office_rules),
-  )
-
-  output = match options.command {
-    :report => {
-      (standings, summaries) = plan_all(members, now, office_rules)
-      report.text(standings, summaries, today, office_rules)
-    }
-    :members(layout) => {
-      standings = assess_all(members, now, office_rules)
-      warn(report.voluntary_warning(office_rules, now))
-      layout.show(tables.members(standings))
-    }
-    :contacts(layout) => {
-      (standings, summaries) = plan_all(members, now, office_rules)
-      warn_of_missing_rules(standings, now, office_rules)
-      layout.show(tables.contact_list(contacts.ranked(summaries)))
-    }
-    :months(id, layout) => {
-      member = find_member(members, id)
-      layout.show(tables.months(member, history.of(member, now, office_rules)))
-    }
-    :plan(id, layout) => {
-      member = find_member(members, id)
-      assessed = assess_one(member, now, office_rules)
-      warn_of_missing_rules([assessed], now, office_rules)
-      found = plan.of(member, assessed, now, office_rules)
-      if found is none {
-        warn("Member \"{id}\" is {assessed.outlook}, and so has no plan.")
-      }
-
-      layout.show(tables.plan_months(member, found?.entries else []))
-    }
-    :plans(layout) => {
-      (standings, summaries) = plan_all(members, now, office_rules)
-      warn_of_missing_rules(standings, now, office_rules)
-      layout.show(tables.plan_list(plans.ranked(summaries)))
-    }
+  // `members` and `months` have a column for no_rule. In the other tables, a missing rule can be
+  // why someone has no row.
+  given: List<Text?> = match command {
+    :report | :contacts(_) | :plan(_, _) | :plans(_) => [no_rule, voluntary]
+    :members(_) => [voluntary]
+    :months(_, _) => []
   }
 
-  io.with_stdout(add => add(output)) catch e {
+  given.filter_map(warning => warning)
+}
+
+// What a command prints. The notes go to standard error.
+data Answer { output: Text, notes: List<Text> }
+
+fn answer_to(command: Command, input: Input) -> Answer {
+  match command {
+    :report => {
+      // The report has its warnings in its own text.
+      (standings, summaries) = input.assess_all(with_plans: true)
+      warned = warnings_for(command, standings, input)
+      Answer { output: report.text(standings, summaries, input.today, warned), notes: [] }
+    }
+    :members(layout) => {
+      (standings, _) = input.assess_all(with_plans: false)
+      cells = tables.members(standings)
+      Answer { output: layout.show(cells), notes: warnings_for(command, standings, input) }
+    }
+    :contacts(layout) => {
+      (standings, summaries) = input.assess_all(with_plans: true)
+      cells = tables.contact_list(contacts.ranked(summaries))
+      Answer { output: layout.show(cells), notes: warnings_for(command, standings, input) }
+    }
+    :months(id, layout) => {
+      member = input.member(id)
+      cells = tables.months(member, history.of(member, input.now(), input.office_rules))
+      Answer { output: layout.show(cells), notes: warnings_for(command, [], input) }
+    }
+    :plan(id, layout) => {
+      member = input.member(id)
+      assessed = input.assess(member)
+      found = plan.of(member, assessed, input.now(), input.office_rules)
+      var notes = warnings_for(command, [assessed], input)
+      if found is none {
+        notes.push("Member \"{id}\" is {assessed.outlook}, and so has no plan.")
+      }
+
+      Answer { output: layout.show(tables.plan_months(member, found?.entries else [])), notes }
+    }
+    :plans(layout) => {
+      (standings, summaries) = input.assess_all(with_plans: true)
+      cells = tables.plan_list(plans.ranked(summaries))
+      Answer { output: layout.show(cells), notes: warnings_for(command, standings, input) }
+    }
+  }
+}
+
+fn Answer.print(self) {
+  for note in @notes { io.print_error(note) }
+
+  io.with_stdout(add => add(@output)) catch e {
     fail Stopped { exit_code: lost_output, messages: ["the output is incomplete: {e}"] }
   }
 }
@@ -219,7 +226,7 @@ fn main() -> u8 {
     return cli.report(e)
   }
 
-  run(options) catch stopped {
+  answer_to(options.command, read_input(options)).print() catch stopped {
     for message in stopped.messages { Log.line(system.unquoted_line(message)) }
     return stopped.exit_code
   }
