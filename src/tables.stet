@@ -1,4 +1,4 @@
-// Lays the results out as rows of cells, for a terminal or a spreadsheet.
+// Lays the results out as columns of cells, for a terminal or a spreadsheet.
 
 import csv
 import unicode
@@ -11,217 +11,182 @@ import ./plans { Summary }
 import ./reach { Outlook }
 import ./records { Member }
 import ./standing { Standing }
-import ./verdict { Payment, Verdict }
+import ./verdict { Earned, Payment }
 
-type Column { title: Text, align: unicode.Align, format: csv.ColumnFormat }
+type Column { title: Text, align: unicode.Align, format: csv.ColumnFormat, cells: List<Text> }
 
-fn words(title: Str) -> Column { Column { title, align: :left, format: :words } }
-fn numbers(title: Str) -> Column { Column { title, align: :right, format: :general } }
-fn dates(title: Str) -> Column { Column { title, align: :left, format: :general } }
+fn words(title: Str, take cells: List<Text>) -> Column {
+  Column { title, align: :left, format: :words, cells }
+}
 
-pub type Table { columns: List<Column>, rows: List<List<Text>> }
+fn numbers(title: Str, take cells: List<Text>) -> Column {
+  Column { title, align: :right, format: :general, cells }
+}
+
+fn counts(title: Str, values: [Int]) -> Column { numbers(title, values.map(value => "{value}")) }
+
+// Each deadline is a month, and is shown as its last day.
+fn deadlines(title: Str, values: [Int?]) -> Column {
+  cells = values.map(deadline => deadline.map(month => calendar.last_day_text(month)) else "")
+  Column { title, align: :left, format: :general, cells }
+}
+
+// Every column has one cell for each row.
+pub type Table { columns: List<Column> }
+
+fn Table.height(self) -> Int { @columns[0].cells.size }
+fn Table.titles(self) -> List<Text> { @columns.map(column => column.title) }
+fn Table.row(self, at: Int) -> List<Text> { @columns.map(column => column.cells[at]) }
 
 pub fn Table.aligned(self) -> Text {
-  titles: List<List<Text>> = [@columns.map(column => column.title)]
-  unicode.format_table(titles + @rows, @columns.map(column => column.align))
+  var rows: List<List<Text>> = [@titles()]
+  for at in 0..@height() { rows.push(@row(at)) }
+
+  unicode.format_table(rows, @columns.map(column => column.align))
 }
 
 // Without the byte-order mark, Excel garbles Japanese names.
 pub fn Table.spreadsheet(self) -> Text {
   var writer = csv.Writer.for_people(',', @columns.map(column => column.format))
-  writer.write_row(@columns.map(column => column.title))
-  for row in @rows { writer.write_row(row) }
+  writer.write_row(@titles())
+  for at in 0..@height() { writer.write_row(@row(at)) }
 
   "\u{feff}{writer.take_text()}"
 }
 
 pub fn outlooks(standings: [Standing]) -> Table {
+  spec names = result.columns[0].cells
+  spec totals = result.columns[1].cells
+
   // Each outlook has one row, with the number of members who have it.
-  claim result.rows.size == Outlook.all.size + 1
+  claim result.columns.size == 3
+    and every column in result.columns { column.cells.size == Outlook.all.size + 1 }
   claim every outlook: Outlook {
-    result.rows[Int(outlook)][0] == outlook.name
-      and result.rows[Int(outlook)][1]
-        == "{standings.count(assessed => assessed.outlook == outlook)}"
+    names[Int(outlook)] == outlook.name
+      and totals[Int(outlook)] == "{standings.count(assessed => assessed.outlook == outlook)}"
   }
 
   // Those rows add up to the total below them, so nobody is left out or counted twice.
-  claim result.rows[..Outlook.all.size].sum(row => row[1].to_int() else 0) == standings.size
-  claim result.rows[Outlook.all.size][1] == "{standings.size}"
+  claim totals[..Outlook.all.size].sum(cell => cell.to_int() else 0) == standings.size
+  claim totals[Outlook.all.size] == "{standings.size}"
 
-  var rows = List<List<Text>>()
-  for outlook in Outlook.all {
-    count = standings.count(assessed => assessed.outlook == outlook)
-    rows.push([outlook.name, "{count}", outlook.meaning])
+  by_outlook = Outlook.all.map(outlook => standings.count(assessed => assessed.outlook == outlook))
+  prove by_outlook.sum() == standings.size
+
+  Table {
+    columns: [
+      words("outlook", Outlook.all.map(outlook => "{outlook.name}") + ["total"]),
+      counts("members", by_outlook + [standings.size]),
+      words("meaning", Outlook.all.map(outlook => "{outlook.meaning}") + [""]),
+    ],
   }
-
-  rows.push(["total", "{standings.size}", ""])
-  Table { columns: [words("outlook"), numbers("members"), words("meaning")], rows }
 }
 
 pub fn members(standings: [Standing]) -> Table {
-  columns: List<Column> = [
-    words("member"),
-    words("name"),
-    words("outlook"),
-    numbers("required"),
-    numbers("confirmed"),
-    numbers("amount"),
-    numbers("unverified"),
-    numbers("unverified_amount"),
-    numbers("lapsed"),
-    numbers("repairable"),
-    dates("deadline"),
-    numbers("compulsory_ahead"),
-    numbers("voluntary_ahead"),
-    numbers("no_rule"),
-  ]
-  var rows = List<List<Text>>()
-  for member in standings {
-    totals = member.totals
-    rows.push([
-      member.id,
-      member.name,
-      member.outlook.name,
-      "{member.required}",
-      "{totals.confirmed}",
-      credit.amount_text(totals.amount),
-      "{totals.unverified}",
-      credit.amount_text(totals.unverified_amount),
-      "{totals.lapsed}",
-      "{totals.repairable}",
-      deadline_cell(totals.next_deadline),
-      "{totals.compulsory_ahead}",
-      "{totals.voluntary_ahead}",
-      "{totals.no_rule}",
-    ])
+  totals = standings.map(assessed => assessed.totals)
+  Table {
+    columns: [
+      words("member", standings.map(assessed => assessed.id)),
+      words("name", standings.map(assessed => assessed.name)),
+      words("outlook", standings.map(assessed => assessed.outlook.name)),
+      counts("required", standings.map(assessed => assessed.required)),
+      counts("confirmed", totals.map(total => total.confirmed)),
+      numbers("amount", totals.map(total => credit.amount_text(total.amount))),
+      counts("unverified", totals.map(total => total.unverified)),
+      numbers(
+        "unverified_amount",
+        totals.map(total => credit.amount_text(total.unverified_amount)),
+      ),
+      counts("lapsed", totals.map(total => total.lapsed)),
+      counts("repairable", totals.map(total => total.repairable)),
+      deadlines("deadline", totals.map(total => total.next_deadline)),
+      counts("compulsory_ahead", totals.map(total => total.compulsory_ahead)),
+      counts("voluntary_ahead", totals.map(total => total.voluntary_ahead)),
+      counts("no_rule", totals.map(total => total.no_rule)),
+    ],
   }
-
-  Table { columns, rows }
 }
 
 pub fn contact_list(ranked: [Summary]) -> Table {
-  columns: List<Column> = [
-    numbers("rank"),
-    dates("deadline"),
-    words("member"),
-    words("name"),
-    words("outlook"),
-    numbers("required"),
-    numbers("confirmed"),
-    numbers("repairable"),
-    numbers("spare"),
-    numbers("unverified"),
-  ]
-  var rows = List<List<Text>>()
-  for at, summary in ranked {
-    member = summary.assessed
-    totals = member.totals
-    rows.push([
-      "{at + 1}",
-      deadline_cell(contacts.deadline_of(summary)),
-      member.id,
-      member.name,
-      member.outlook.name,
-      "{member.required}",
-      "{totals.confirmed}",
-      "{totals.repairable}",
-      "{member.spare}",
-      "{totals.unverified}",
-    ])
+  Table {
+    columns: [
+      counts("rank", List.filled_by(ranked.size, at => at + 1)),
+      deadlines("deadline", ranked.map(summary => contacts.deadline_of(summary))),
+      words("member", ranked.map(summary => summary.assessed.id)),
+      words("name", ranked.map(summary => summary.assessed.name)),
+      words("outlook", ranked.map(summary => summary.assessed.outlook.name)),
+      counts("required", ranked.map(summary => summary.assessed.required)),
+      counts("confirmed", ranked.map(summary => summary.assessed.totals.confirmed)),
+      counts("repairable", ranked.map(summary => summary.assessed.totals.repairable)),
+      counts("spare", ranked.map(summary => summary.assessed.spare)),
+      counts("unverified", ranked.map(summary => summary.assessed.totals.unverified)),
+    ],
   }
-
-  Table { columns, rows }
 }
 
 pub fn plan_list(ranked: [Summary]) -> Table {
-  columns: List<Column> = [
-    numbers("rank"),
-    dates("last_chance"),
-    words("member"),
-    words("name"),
-    words("outlook"),
-    numbers("lacking"),
-    numbers("verify"),
-    numbers("prepaid"),
-    numbers("to_pay"),
-    dates("pay_by"),
-    words("claim_from"),
-  ]
-  var rows = List<List<Text>>()
-  for at, summary in ranked {
-    rows.push([
-      "{at + 1}",
-      deadline_cell(summary.last_chance),
-      summary.assessed.id,
-      summary.assessed.name,
-      summary.assessed.outlook.name,
-      "{summary.lacking}",
-      "{summary.verify}",
-      "{summary.prepaid}",
-      "{summary.to_pay}",
-      deadline_cell(summary.pay_by),
-      calendar.month_text(summary.claim_from),
-    ])
+  Table {
+    columns: [
+      counts("rank", List.filled_by(ranked.size, at => at + 1)),
+      deadlines("last_chance", ranked.map(summary => summary.last_chance)),
+      words("member", ranked.map(summary => summary.assessed.id)),
+      words("name", ranked.map(summary => summary.assessed.name)),
+      words("outlook", ranked.map(summary => summary.assessed.outlook.name)),
+      counts("lacking", ranked.map(summary => summary.lacking)),
+      counts("verify", ranked.map(summary => summary.verify)),
+      counts("prepaid", ranked.map(summary => summary.prepaid)),
+      counts("to_pay", ranked.map(summary => summary.to_pay)),
+      deadlines("pay_by", ranked.map(summary => summary.pay_by)),
+      words("claim_from", ranked.map(summary => calendar.month_text(summary.claim_from))),
+    ],
   }
-
-  Table { columns, rows }
 }
 
-// Neighboring months that would read the same share a row.
 pub fn months(member: Member, life: History) -> Table {
-  var rows = List<List<Text>>(), first: Int = life.first
-  cells_by_month = List.filled_by(
-    life.verdicts.size,
-    at => month_cells(member, life.first + at, life.verdicts[at]),
-  )
-  for run in cells_by_month.chunks_by(cells => cells) {
-    rows.push(span_cells(first, run.size) + run[0])
-    first += run.size
-  }
-
-  columns: List<Column> = [
-    words("from"),
-    words("to"),
-    numbers("months"),
-    words("records"),
-    words("counts_toward"),
-    words("share"),
-    words("if_verified"),
-    words("payment"),
-    dates("deadline"),
-    words("warning"),
-  ]
-  Table { columns, rows }
+  shown = List.filled_by(life.verdicts.size, at => life.first + at)
+  verdicts = life.verdicts
+  with_like_months_joined(shown, [
+    words("records", shown.map(month => records_cell(member, month))),
+    words("counts_toward", verdicts.map(judged => counts_toward(judged.earned.confirmed))),
+    words("share", verdicts.map(judged => share_cell(judged.earned.confirmed))),
+    words("if_verified", verdicts.map(judged => if_verified_cell(judged.earned))),
+    words("payment", verdicts.map(judged => payment_name(judged.payment))),
+    deadlines("deadline", verdicts.map(judged => judged.open_deadline())),
+    words("warning", verdicts.map(judged => if judged.earned.lacks_rule { "no_rule" } else { "" })),
+  ])
 }
 
-// Consecutive months that would read the same share a row.
 pub fn plan_months(member: Member, entries: [Entry]) -> Table {
-  // A month less its place in the list stays the same for as long as no month is skipped.
-  keyed_cells =
-    List.filled_by(entries.size, at => (entries[at].month - at, entry_cells(member, entries[at])))
-  var rows = List<List<Text>>(), done = 0
-  for run in keyed_cells.chunks_by(keyed => keyed) {
-    rows.push(span_cells(entries[done].month, run.size) + run[0].1)
-    done += run.size
+  with_like_months_joined(entries.map(entry => entry.month), [
+    words("step", entries.map(entry => entry.step.name)),
+    deadlines("pay_by", entries.map(entry => entry.pay_by)),
+    words("records", entries.map(entry => records_cell(member, entry.month))),
+  ])
+}
+
+// Neighboring months that share a row. `at` is the place of the first among all that are shown.
+data Run { at: Int, first: Int, last: Int }
+
+// Each column has a cell for each month. Consecutive months that read the same share a row.
+fn with_like_months_joined(shown: [Int], by_month: [Column]) -> Table {
+  var runs = List<Run>()
+  for at, month in shown {
+    if edit runs.last() is some(run)
+        and month == run.last + 1
+        and by_month.all(column => column.cells[at] == column.cells[run.at]) {
+      run.last = month
+    } else {
+      runs.push(Run { at, first: month, last: month })
+    }
   }
 
-  columns: List<Column> = [
-    words("from"),
-    words("to"),
-    numbers("months"),
-    words("step"),
-    dates("pay_by"),
-    words("records"),
+  spans: List<Column> = [
+    words("from", runs.map(run => calendar.month_text(run.first))),
+    words("to", runs.map(run => calendar.month_text(run.last))),
+    counts("months", runs.map(run => run.last - run.first + 1)),
   ]
-  Table { columns, rows }
-}
-
-fn entry_cells(member: Member, entry: Entry) -> List<Text> {
-  [entry.step.name, deadline_cell(entry.pay_by), records_cell(member, entry.month)]
-}
-
-fn span_cells(first: Int, count: Int) -> List<Text> {
-  [calendar.month_text(first), calendar.month_text(first + count - 1), "{count}"]
+  by_run = by_month.map(column => Column { ..column, cells: runs.map(run => column.cells[run.at]) })
+  Table { columns: spans + by_run }
 }
 
 fn records_cell(member: Member, month: Int) -> Text {
@@ -234,20 +199,6 @@ fn records_cell(member: Member, month: Int) -> Text {
   }
 
   kinds.sorted().join(" ")
-}
-
-fn month_cells(member: Member, month: Int, judged: Verdict) -> List<Text> {
-  confirmed = judged.earned.confirmed
-  hoped = judged.earned.if_verified
-  [
-    records_cell(member, month),
-    counts_toward(confirmed),
-    share_cell(confirmed),
-    if hoped == confirmed { "" } else { "{counts_toward(hoped)} {share_cell(hoped)}".trim() },
-    payment_name(judged.payment),
-    deadline_cell(judged.open_deadline()),
-    if judged.earned.lacks_rule { "no_rule" } else { "" },
-  ]
 }
 
 fn counts_toward(earned: Credit) -> Str {
@@ -263,8 +214,9 @@ fn share_cell(earned: Credit) -> Text {
   if earned.share == 0 { "" } else { credit.share_text(earned.share) }
 }
 
-fn deadline_cell(deadline: Int?) -> Text {
-  if deadline is some(month) { calendar.last_day_text(month) } else { "" }
+fn if_verified_cell(earned: Earned) -> Text {
+  hoped = earned.if_verified
+  if hoped == earned.confirmed { "" } else { "{counts_toward(hoped)} {share_cell(hoped)}".trim() }
 }
 
 table payment_name(payment: Payment) -> Str {
