@@ -68,6 +68,7 @@ pub proof fn lives_agree(a: Member, b: Member, now: Month, office_rules: Rules) 
   prove every at in 0..life_a.verdicts.size {
     verdict.agree(life_a.verdicts[at], life_b.verdicts[at])
   } by {
+    // The lives agree because each month does.
     verdict.only_confirmed_periods_matter(a, b, life_a.first + at, now, office_rules)
   }
 }

@@ -32,8 +32,7 @@ pub proof fn last_chance_rests_on_confirmed_periods(
   // So they have the same dates to pay by, and as many payments to make.
   spec for_a = options_for(a, of_a, now, office_rules)
   spec for_b = options_for(b, of_b, now, office_rules)
-  prove has_dates_of(for_a, for_b)
-  prove has_dates_of(for_b, for_a)
+  prove has_dates_of(for_a, for_b) and has_dates_of(for_b, for_a)
   same_dates(for_a, for_b)
   if of(a, of_a, now, office_rules) is some(found) { payments_come_last(found.entries, for_a) }
   if of(b, of_b, now, office_rules) is some(found) { payments_come_last(found.entries, for_b) }
@@ -115,14 +114,20 @@ proof fn missing_rules_are_counted(
   claim every entry in entries {
     if is_on_record_with_no_rule(member, entry.month) { assessed.totals.no_rule > 0 }
   } by {
-    // The month lacks a rule, and is one of those that were added up.
-    spec life = history.of(member, now, office_rules)
-    history.no_month_is_missed(member, entry.month, now, office_rules)
-    prove if is_on_record_with_no_rule(member, entry.month) {
-      life.first <= entry.month < life.first + life.verdicts.size
-        and life.verdicts[entry.month - life.first].earned.lacks_rule
-    }
+    one_missing_rule_shows(member, entry.month, now, office_rules)
   }
+}
+
+// A month that a plan could take is in the member's history, where its missing rule is counted.
+proof fn one_missing_rule_shows(member: Member, month: Month, now: Month, office_rules: Rules) {
+  spec life = history.of(member, now, office_rules)
+  spec judged = verdict.judge(member, month, now, office_rules)
+  claim if is_on_record_with_no_rule(member, month)
+      and (judged.payment is not :not_due or judged.awaits_verification()) {
+    life.verdicts.count(counted => counted.earned.lacks_rule) > 0
+  }
+
+  history.no_month_is_missed(member, month, now, office_rules)
 }
 
 proof fn counts_dates(options: [Entry], start: Int) {

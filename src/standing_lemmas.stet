@@ -20,7 +20,6 @@ pub proof fn what_is_asked_is_enough(
   }
 
   spec last_claim = requirement.last_claim(assessed.required, member.born, office_rules)
-  prove last_claim >= now
   reach.counts_by_outlook(over_by(life, last_claim), assessed.outlook)
 }
 
@@ -99,9 +98,6 @@ proof fn confirmed_months_come_in_time(
     in_time.count(month => month.earned.confirmed.is_qualifying)
       == life.verdicts.count(month => month.earned.confirmed.is_qualifying)
   }
-
-  prove life.verdicts == in_time + life.verdicts[in_time.size..]
-  count_join(in_time, life.verdicts[in_time.size..], month => month.earned.confirmed.is_qualifying)
 }
 
 // No unverified period, repeated period or order of periods changes a confirmed total or a
@@ -118,6 +114,7 @@ pub proof fn totals_rest_on_confirmed_periods(
   spec months_b = history.of(b, now, office_rules).verdicts
   claim confirmed_totals_agree(add_up(months_a), add_up(months_b))
 
+  // The totals agree because the months do.
   history.lives_agree(a, b, now, office_rules)
   same_counts(months_a, months_b)
 }
